@@ -1,0 +1,133 @@
+// The line syntax that drawings and standards share:
+//
+//     keyword word "two words" key=value key!=one,other : geometry
+import scan
+
+pub data InputError { line: Int, message: Text }
+
+pub data Attribute { key: Text, is_negated: Bool = false, values: List<Text> }
+
+pub data Statement {
+  line: Int,
+  keyword: Text,
+  words: List<Text> = [],
+  attributes: List<Attribute> = [],
+  geometry: Text? = none,  // All that follows the colon, byte for byte.
+}
+
+const blanks = ascii_set(" \t")
+const separators = ascii_set(" \t\"=!,:")
+
+// Passes on each line that isn't blank or a comment.
+pub fn each_statement(text: Str, handle: fn(Statement) fails InputError) {
+  for index, line in text.trim_prefix("\u{feff}").lines() {
+    if read_statement(line, index + 1) is some(statement) { handle(statement) }
+  }
+}
+
+fn read_statement(text: Str, line: Int) -> Statement? {
+  if text.has('\r') {
+    fail InputError { line, message: "a line has to end with LF or CR LF" }
+  }
+
+  var input = scan.new(text)
+  if is_finished(edit input) { return none }
+
+  var statement = Statement { line, keyword: read_word(edit input, line) }
+  while not is_finished(edit input) {
+    if input.eat(":") {
+      statement.geometry = text[input.offset()..]
+      break
+    }
+
+    word = read_word(edit input, line)
+    is_negated = input.eat("!=")
+    if is_negated or input.eat("=") {
+      var values: List<Text> = [read_word(edit input, line)]
+      while input.eat(",") { values.push(read_word(edit input, line)) }
+      statement.attributes.push(Attribute { key: word, is_negated, values })
+    } else {
+      statement.words.push(word)
+    }
+  }
+
+  statement
+}
+
+// Skips blanks, and says whether nothing but a comment is left.
+fn is_finished(edit input: scan.Scanner) -> Bool {
+  input.skip_while(blanks)
+  input.is_at_end() or input.peek_byte() == '#'
+}
+
+fn read_word(edit input: scan.Scanner, line: Int) -> Text {
+  word: Text = if input.eat("\"") {
+    read_quoted(edit input) else fail InputError { line, message: "a quote isn't closed" }
+  } else {
+    input.eat_until_one_of(separators)
+  }
+
+  if word.chars.any(c => c.is_unsafe_to_print()) {
+    fail InputError { line, message: "a name has a control character" }
+  }
+
+  if word.is_blank() {
+    fail InputError {
+      line,
+      message: "a name or value is missing, or has = ! , or : outside quotes",
+    }
+  }
+
+  word
+}
+
+// Reads up to the closing quote. Two quotes in a row stand for one.
+fn read_quoted(edit input: scan.Scanner) -> Text? {
+  var word = ""
+  loop {
+    word.add(input.eat_until('"'))
+    if not input.eat("\"") { return none }
+    if not input.eat("\"") { return word }
+    word.push('"')
+  }
+}
+
+// Writes a word so that it's read back the same.
+pub fn quote(word: Str) -> Text {
+  if word.find_in(separators) is none and not word.starts_with("#") { return word }
+  "\"" + word.replace("\"", "\"\"") + "\""
+}
+
+pub fn Statement.error(self, message: Str) -> InputError { InputError { line: @line, message } }
+
+// Fails unless the statement has this many words, no keys but these, and no geometry unless it's
+// allowed. `usage` shows the form in the message.
+pub fn Statement.check_form(
+  self,
+  usage: Str,
+  word_count: Int,
+  keys: [Str],
+  allows_geometry: Bool = false,
+) {
+  if @words.size != word_count or (@geometry is not none and not allows_geometry) {
+    fail @error("expected: {usage}")
+  }
+
+  for attribute in @attributes {
+    if not keys.has(attribute.key) { fail @error("{@keyword} doesn't take {attribute.key}=") }
+  }
+}
+
+// Returns the values of a key that may be given once. There are none if it isn't given.
+pub fn Statement.values(self, key: Str) -> [Text] {
+  attribute = @attributes.first_where(each => each.key == key) else return []
+  if attribute.is_negated { fail @error("only a rule can use !=") }
+  if @attributes.count(each => each.key == key) > 1 { fail @error("{key}= is given twice") }
+  attribute.values
+}
+
+pub fn Statement.value(self, key: Str) -> Str? {
+  values = @values(key)
+  if values.size > 1 { fail @error("{key}= takes one value, with no comma") }
+  try values.first()
+}
