@@ -1,0 +1,173 @@
+// Reads a drawing's text export. README.md describes the format.
+import graph
+import unicode
+import ./drawing { Content, Drawing, Layer, Object, layer_zero }
+import ./style { default_style }
+import ./syntax { InputError, Statement, each_statement, quote }
+
+pub fn read_drawing(text: Str) -> Drawing {
+  // A name may be used above the line that declares it, so the declarations are read first.
+  var reader = Reader {}
+  each_statement(text, statement => reader.declare(statement))
+  reader.prepare_layers()
+  each_statement(text, statement => reader.fill(statement))
+  reader.finish()
+}
+
+data Declaration { name: Text, line: Int }
+
+// As in CAD programs, names that differ only in case are the same name.
+type Names { noun: Text, by_key: Map<Text, Declaration> = Map() }
+
+fn Names.declare(edit self, statement: Statement) -> Text {
+  name = statement.words[0]
+  if @by_key.put(unicode.name_key(name), Declaration { name, line: statement.line })
+      is some(first) {
+    fail statement.error("{@noun} {quote(name)} is already declared on line {first.line}")
+  }
+
+  name
+}
+
+fn Names.get(self, name: Str) -> read Declaration? { @by_key.get(unicode.name_key(name)) }
+
+// Returns the name as it was declared.
+fn Names.spelling(self, statement: Statement, name: Str) -> Text {
+  declaration = @get(name) else fail statement.error("there's no {@noun} {quote(name)}")
+  declaration.name
+}
+
+data OpenSymbol { declaration: Declaration, ids: Set<Text> = Set() }
+
+type Reader {
+  drawing: Drawing = Drawing { sheets: [], layers: Map(), symbols: Map(), objects: [] },
+  layer_names: Names = Names { noun: "layer" },
+  symbol_names: Names = Names { noun: "symbol" },
+  sheet_names: Names = Names { noun: "sheet" },
+  sheets_filled: Int = 0,
+  top_level_ids: Set<Text> = Set(),
+  open_symbol: OpenSymbol? = none,
+}
+
+fn Reader.declare(edit self, statement: Statement) {
+  match statement.keyword {
+    "layer" => {
+      statement.check_form("layer NAME [STYLE]", 1, ["color", "linetype", "weight"])
+      name = @layer_names.declare(statement)
+      if name != layer_zero and unicode.name_key(name) == layer_zero {
+        fail statement.error("layer 0 can't have spaces in its name")
+      }
+
+      @drawing.layers[name] = Layer { style: style.read_style(statement), hidden_on: [] }
+    }
+    "symbol" => {
+      statement.check_form("symbol NAME", 1, [])
+      @drawing.symbols[@symbol_names.declare(statement)] = []
+    }
+    "sheet" => {
+      statement.check_form("sheet NAME [hides=LAYER,...]", 1, ["hides"])
+      @drawing.sheets.push(@sheet_names.declare(statement))
+    }
+    "object" | "insert" | "end" => {}
+    else => fail statement.error("expected layer, symbol, end, object, insert or sheet")
+  }
+}
+
+fn Reader.prepare_layers(edit self) {
+  if not @drawing.layers.has(layer_zero) {
+    @layer_names.by_key[layer_zero] = Declaration { name: layer_zero, line: 0 }
+    @drawing.layers[layer_zero] = Layer { style: default_style, hidden_on: [] }
+  }
+
+  for name in @drawing.layers.keys() {
+    @drawing.layers[name].hidden_on = List.filled(@drawing.sheets.size, false)
+  }
+}
+
+const object_keys: List<Str> = ["layer", "color", "linetype", "weight"]
+
+fn Reader.fill(edit self, statement: Statement) {
+  if statement.keyword is "layer" | "symbol" | "sheet" and @open_symbol is some(open) {
+    fail statement.error("symbol {quote(open.declaration.name)} needs an `end` before this")
+  }
+
+  match statement.keyword {
+    "symbol" => {
+      declaration = Declaration { name: statement.words[0], line: statement.line }
+      @open_symbol = OpenSymbol { declaration }
+    }
+    "end" => {
+      statement.check_form("end", 0, [])
+      if @open_symbol.take() is none { fail statement.error("there's no symbol to end") }
+    }
+    "object" => {
+      statement.check_form("object ID KIND layer=LAYER [STYLE] : GEOMETRY", 2, object_keys, true)
+      @add_object(statement, :shape(statement.words[1]))
+    }
+    "insert" => {
+      statement.check_form("insert ID SYMBOL layer=LAYER [STYLE] : GEOMETRY", 2, object_keys, true)
+      @add_object(statement, :insert(@symbol_names.spelling(statement, statement.words[1])))
+    }
+    "sheet" => {
+      for name in statement.values("hides") {
+        @drawing.layers[@layer_names.spelling(statement, name)].hidden_on[@sheets_filled] = true
+      }
+
+      @sheets_filled += 1
+    }
+    else => {}
+  }
+}
+
+fn Reader.add_object(edit self, statement: Statement, take content: Content) {
+  id = statement.words[0]
+  layer = statement.value("layer") else fail statement.error("layer= is missing")
+  object = Object {
+    id,
+    content,
+    layer: @layer_names.spelling(statement, layer),
+    settings: style.read_settings(statement),
+    geometry: statement.geometry else fail statement.error("the colon and geometry are missing"),
+  }
+
+  is_new = if edit @open_symbol is some(open) {
+    @drawing.symbols[open.declaration.name].push(object)
+    open.ids.add(id)
+  } else {
+    @drawing.objects.push(object)
+    @top_level_ids.add(id)
+  }
+
+  if not is_new { fail statement.error("the id {quote(id)} is already used") }
+}
+
+fn Reader.finish(take self) -> Drawing {
+  if @open_symbol is some(open) {
+    Declaration { name, line } = open.declaration
+    fail InputError { line, message: "symbol {quote(name)} has no `end`" }
+  }
+
+  order = @symbols_innermost_first()
+  var drawing = take @drawing, sorted = Map<Text, List<Object>>()
+  for name in order { sorted[name] = replace(edit drawing.symbols[name], []) }
+  drawing.symbols = sorted
+  drawing
+}
+
+fn Reader.symbols_innermost_first(self) -> List<Text> {
+  var edges = List<(Text, Text)>()
+  for name, members in @drawing.symbols {
+    for member in members {
+      if member.content is :insert(inner) { edges.push((name, inner)) }
+    }
+  }
+
+  match graph.dependency_order(@drawing.symbols.keys(), edges) {
+    :sorted(names) => names
+    :cycle(names) => {
+      first = @symbol_names.get(names[0]) else panic("every symbol was declared")
+      path = (names + [first.name]).map(name => quote(name)).join(" > ")
+      fail InputError { line: first.line, message: "a symbol contains itself: {path}" }
+    }
+  }
+}

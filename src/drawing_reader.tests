@@ -1,0 +1,68 @@
+import ./style { Properties, Setting }
+
+const sample = """
+  sheet Planta hides=térreo
+  sheet Forro
+  insert 1 porta layer=TÉRREO color=byblock : at 0,0
+  symbol Porta
+    insert 1 Trinco layer=0 :
+  end
+  symbol Trinco
+    object 1 arc layer=0 weight=.5 : 0,0 r=2
+  end
+  layer Térreo color=Red
+  """
+
+test "names are found whatever their case, and wherever they're declared" {
+  drawing = read_drawing(sample)
+  expect drawing.sheets == ["Planta", "Forro"]
+  expect drawing.layers["Térreo"].style.color == "red"
+  expect drawing.layers["Térreo"].hidden_on == [true, false]
+  expect drawing.layers["0"] == Layer { style: default_style, hidden_on: [false, false] }
+  expect drawing.objects == [
+    Object {
+      id: "1",
+      content: :insert("Porta"),
+      layer: "Térreo",
+      settings: Properties<Setting> { color: :by_block, linetype: :by_layer, weight: :by_layer },
+      geometry: " at 0,0",
+    },
+  ]
+}
+
+test "a symbol comes after those that it inserts" {
+  expect read_drawing(sample).symbols.keys() == ["Trinco", "Porta"]
+}
+
+fn refusal(text: Str) -> Text {
+  _ = read_drawing(text) catch e { return "{e.line}: {e.message}" }
+  "accepted"
+}
+
+test "a drawing that can't be trusted is refused" {
+  expect refusal("circle 1") == "1: expected layer, symbol, end, object, insert or sheet"
+  expect refusal("layer Ação\nlayer AÇÃO") == "2: layer AÇÃO is already declared on line 1"
+  expect refusal("layer \" 0\"") == "1: layer 0 can't have spaces in its name"
+  expect refusal("layer A colour=red") == "1: layer doesn't take colour="
+  expect refusal("sheet S\nsheet s") == "2: sheet s is already declared on line 1"
+  expect refusal("sheet S hides=A") == "1: there's no layer A"
+  expect refusal("sheet S hides=0 0") == "1: expected: sheet NAME [hides=LAYER,...]"
+  expect refusal("object 1 line layer=A :") == "1: there's no layer A"
+  expect refusal("object 1 line :") == "1: layer= is missing"
+  expect refusal("object 1 line layer=0") == "1: the colon and geometry are missing"
+  expect refusal("object 1 a layer=0 :\nobject 1 b layer=0 :") == "2: the id 1 is already used"
+  expect refusal("insert 1 S layer=0 :") == "1: there's no symbol S"
+  expect refusal("end") == "1: there's no symbol to end"
+  expect refusal("symbol S") == "1: symbol S has no `end`"
+  expect refusal("symbol S\nsymbol T\nend") == "2: symbol S needs an `end` before this"
+  expect refusal("symbol S\ninsert 1 T layer=0 :\nend\nsymbol T\ninsert 1 S layer=0 :\nend")
+    == "1: a symbol contains itself: S > T > S"
+  expect refusal("symbol S\ninsert 1 S layer=0 :\nend") == "1: a symbol contains itself: S > S"
+}
+
+test "a damaged drawing is read or refused, and never crashes" (position: u16, new_byte: u8?) {
+  var damaged = copy sample.bytes
+  at = Int(position) % damaged.size
+  if new_byte is some(byte) { damaged[at] = byte } else { damaged.truncate(at) }
+  _ = refusal(damaged.utf8_lossy())
+}
