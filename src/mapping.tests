@@ -1,0 +1,40 @@
+import ./style { default_style }
+
+const wall = Facts { layer: "paredes", kind: "line", style: default_style, symbol_patterns: ["p*"] }
+
+fn when(subject: Subject, patterns: List<Text>, is_negated: Bool = false) -> Condition {
+  Condition { subject, is_negated, patterns }
+}
+
+fn rule_for(target: Str, conditions: List<Condition>) -> Rule {
+  Rule { line: 1, conditions, target }
+}
+
+test "a condition holds if any pattern matches the whole value" {
+  expect when(:layer, ["x", "par*"]).holds(wall) and not when(:layer, ["par"]).holds(wall)
+  expect when(:kind, ["l?ne"]).holds(wall) and not when(:kind, ["paredes"]).holds(wall)
+  expect when(:symbol, ["p*"]).holds(wall) and not when(:symbol, ["q*"]).holds(wall)
+  expect when(:style(:color), ["white"]).holds(wall)
+  expect not when(:style(:weight), ["white"]).holds(wall)
+}
+
+test "a negated condition holds if no pattern matches" {
+  expect when(:kind, ["text", "arc"], true).holds(wall)
+  expect not when(:kind, ["text", "line"], true).holds(wall)
+}
+
+test "rules that agree map an object, and rules that disagree conflict" {
+  by_layer = rule_for("A", [when(:layer, ["*"])])
+  by_kind = rule_for("A", [when(:kind, ["line"])])
+  rival = rule_for("B", [when(:kind, ["line"])])
+  half_true = rule_for("C", [when(:layer, ["*"]), when(:kind, ["text"])])
+  expect classify([by_layer, half_true, by_kind], wall) == :mapped("A")
+  expect classify([by_layer, by_kind, half_true, rival], wall)
+    == :conflict([by_layer, by_kind, rival])
+  expect classify([half_true], wall) == :unclassified and classify([], wall) == :unclassified
+}
+
+test "only symbol conditions give symbol patterns" {
+  rule = rule_for("A", [when(:layer, ["*"]), when(:symbol, ["p*", "q*"], true)])
+  expect symbol_patterns_matching([rule], "porta") == ["p*"]
+}
