@@ -2,6 +2,7 @@
 import graph
 import unicode
 import ./drawing { Content, Drawing, Layer, Object, layer_zero }
+import ./names { Declaration, Names }
 import ./style { default_style }
 import ./syntax { InputError, Statement, each_statement, quote }
 
@@ -14,36 +15,13 @@ pub fn read_drawing(text: Str) -> Drawing {
   reader.finish()
 }
 
-data Declaration { name: Text, line: Int }
-
-// As in CAD programs, names that differ only in case are the same name.
-type Names { noun: Text, by_key: Map<Text, Declaration> = Map() }
-
-fn Names.declare(edit self, statement: Statement) -> Text {
-  name = statement.words[0]
-  if @by_key.put(unicode.name_key(name), Declaration { name, line: statement.line })
-      is some(first) {
-    fail statement.error("{@noun} {quote(name)} is already declared on line {first.line}")
-  }
-
-  name
-}
-
-fn Names.get(self, name: Str) -> read Declaration? { @by_key.get(unicode.name_key(name)) }
-
-// Returns the name as it was declared.
-fn Names.spelling(self, statement: Statement, name: Str) -> Text {
-  declaration = @get(name) else fail statement.error("there's no {@noun} {quote(name)}")
-  declaration.name
-}
-
 data OpenSymbol { declaration: Declaration, ids: Set<Text> = Set() }
 
 type Reader {
   drawing: Drawing = Drawing { sheets: [], layers: Map(), symbols: Map(), objects: [] },
-  layer_names: Names = Names { noun: "layer" },
-  symbol_names: Names = Names { noun: "symbol" },
-  sheet_names: Names = Names { noun: "sheet" },
+  layer_names: Names = Names("layer"),
+  symbol_names: Names = Names("symbol"),
+  sheet_names: Names = Names("sheet"),
   sheets_filled: Int = 0,
   top_level_ids: Set<Text> = Set(),
   open_symbol: OpenSymbol? = none,
@@ -75,7 +53,7 @@ fn Reader.declare(edit self, statement: Statement) {
 
 fn Reader.prepare_layers(edit self) {
   if not @drawing.layers.has(layer_zero) {
-    @layer_names.by_key[layer_zero] = Declaration { name: layer_zero, line: 0 }
+    _ = @layer_names.declare(Statement { line: 0, keyword: "layer", words: [layer_zero] })
     @drawing.layers[layer_zero] = Layer { style: default_style, hidden_on: [] }
   }
 
@@ -163,10 +141,10 @@ fn Reader.symbols_innermost_first(self) -> List<Text> {
   }
 
   match graph.dependency_order(@drawing.symbols.keys(), edges) {
-    :sorted(names) => names
-    :cycle(names) => {
-      first = @symbol_names.get(names[0]) else panic("every symbol was declared")
-      path = (names + [first.name]).map(name => quote(name)).join(" > ")
+    :sorted(order) => order
+    :cycle(cycle) => {
+      first = @symbol_names.get(cycle[0]) else panic("every symbol was declared")
+      path = (cycle + [first.name]).map(name => quote(name)).join(" > ")
       fail InputError { line: first.line, message: "a symbol contains itself: {path}" }
     }
   }

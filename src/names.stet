@@ -1,0 +1,28 @@
+import unicode
+import ./syntax { Statement, quote }
+
+pub data Declaration { name: Text, line: Int }
+
+// As in CAD programs, names that differ only in case are the same name.
+pub type Names { noun: Text, by_key: Map<Text, Declaration> = Map() }
+
+pub fn Names.new(noun: Str) -> Names { Names { noun } }
+
+// Declares the statement's first word, and returns it.
+pub fn Names.declare(edit self, statement: Statement) -> Text {
+  name = statement.words[0]
+  if @by_key.put(unicode.name_key(name), Declaration { name, line: statement.line })
+      is some(first) {
+    fail statement.error("{@noun} {quote(name)} is already declared on line {first.line}")
+  }
+
+  name
+}
+
+pub fn Names.get(self, name: Str) -> read Declaration? { @by_key.get(unicode.name_key(name)) }
+
+// Returns the name as it was declared.
+pub fn Names.spelling(self, statement: Statement, name: Str) -> Text {
+  declaration = @get(name) else fail statement.error("there's no {@noun} {quote(name)}")
+  declaration.name
+}

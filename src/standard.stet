@@ -1,0 +1,77 @@
+// The client's layer standard, with the rules that map onto it. README.md describes the format.
+import unicode
+import ./drawing { layer_zero }
+import ./mapping { Condition, Rule, Subject }
+import ./names { Names }
+import ./style { Property, Style }
+import ./syntax { Attribute, InputError, Statement, each_statement }
+
+pub data Standard {
+  styles: Map<Text, Style>,  // Of the client's layers and the review layer, by name.
+  review_layer: Text,
+  suffixes: List<Text>,
+  rules: List<Rule>,
+}
+
+pub fn read_standard(text: Str) -> Standard {
+  var layer_names = Names("layer"), styles = Map<Text, Style>(), review: Text? = none
+  var suffixes = List<Text>(), rule_statements = List<Statement>()
+  each_statement(text, statement => match statement.keyword {
+    "layer" | "review" => {
+      statement.check_form("{statement.keyword} NAME [STYLE]", 1, ["color", "linetype", "weight"])
+      name = layer_names.declare(statement)
+      if unicode.name_key(name) == layer_zero {
+        fail statement.error("layer 0 is kept for objects that inherit their layer")
+      }
+
+      styles[name] = style.read_style(statement)
+      if statement.keyword == "review" {
+        if review is not none { fail statement.error("there can only be one review layer") }
+        review = name
+      }
+    }
+    "suffixes" => {
+      statement.check_form("suffixes SUFFIX ...", statement.words.size, [])
+      suffixes.extend(statement.words)
+    }
+    "rule" => rule_statements.push(statement)
+    else => fail statement.error("expected layer, review, suffixes or rule")
+  })
+
+  review_layer = review else fail InputError { line: 1, message: "a `review NAME` line is needed" }
+  rules = rule_statements.map(statement => read_rule(statement, layer_names, review_layer))
+  Standard { styles, review_layer, suffixes, rules }
+}
+
+fn read_rule(statement: Statement, layer_names: Names, review_layer: Str) -> Rule {
+  if statement.words.size != 2 or statement.words[0] != "->" or statement.geometry is not none {
+    fail statement.error("expected: rule KEY=PATTERN ... -> LAYER")
+  }
+
+  target = layer_names.spelling(statement, statement.words[1])
+  if target == review_layer { fail statement.error("a rule can't name the review layer") }
+  conditions = statement.attributes.map(attribute => read_condition(statement, attribute))
+  Rule { line: statement.line, conditions, target }
+}
+
+fn read_condition(statement: Statement, attribute: Attribute) -> Condition {
+  subject: Subject = match attribute.key {
+    "layer" => :layer
+    "kind" => :kind
+    "symbol" => :symbol
+    else => :style(
+      Property.from_name(attribute.key)
+        else fail statement.error("rule doesn't take {attribute.key}=")
+    )
+  }
+
+  patterns = attribute.values.map(value => {
+    if subject is :style(property) {
+      style.read_value(statement, property, value)
+    } else {
+      unicode.name_key(value)
+    }
+  })
+
+  Condition { subject, is_negated: attribute.is_negated, patterns }
+}
