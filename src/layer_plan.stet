@@ -1,0 +1,141 @@
+// Chooses the layers to deliver. Objects that belong on one of the client's layers are merged onto
+// it if they're hidden on the same sheets, and are otherwise split over its suffixes.
+import unicode { name_key }
+import ./drawing { HiddenOn, Layer, layer_zero }
+import ./standard { Standard }
+import ./style { default_style }
+import ./survey { Placement }
+
+// The objects that will share a layer. `base` is that layer's name before any suffix.
+pub data Group { base: Text, hidden_on: HiddenOn }
+
+pub data TooFewSuffixes { unnamed: List<Group> }
+
+pub fn group_of(placement: Placement, standard: Standard) -> Group {
+  claim result.hidden_on == placement.appearance.hidden_on
+  claim if placement.verdict is :mapped(target) {
+    result.base == target
+  } else {
+    result.base == standard.review_layer
+  }
+
+  base = match placement.verdict {
+    :mapped(target) => target
+    :conflict(_) | :unclassified => standard.review_layer
+  }
+
+  Group { base, hidden_on: placement.appearance.hidden_on }
+}
+
+// Returns the groups in the order in which they choose names, so that the plain name goes to the
+// one on the most sheets, and the order of the drawing's objects makes no difference.
+pub fn groups_in_order(placements: [Placement], standard: Standard) -> List<Group> {
+  var groups = Set.of(placements.map(placement => group_of(placement, standard))).into_list()
+  groups.sort_by(group => {
+    position = standard.styles.position(group.base) else panic("a rule names a declared layer")
+    hidden_count = group.hidden_on.count(is_hidden => is_hidden)
+    (group.base == standard.review_layer, position, hidden_count, group.hidden_on[..])
+  })
+
+  groups
+}
+
+spec fn is_permitted(name: Text, base: Text, suffixes: [Text]) -> Bool {
+  name == base or any suffix in suffixes { name == base + suffix }
+}
+
+spec fn are_permitted(names: Map<Group, Text>, standard: Standard) -> Bool {
+  every group, name in names {
+    group.base == standard.review_layer or is_permitted(name, group.base, standard.suffixes)
+  }
+}
+
+// Groups never share a layer, even in a CAD program that ignores case.
+spec fn are_distinct(names: Map<Group, Text>) -> Bool {
+  every group, name in names {
+    every other, other_name in names {
+      if group != other { name_key(name) != name_key(other_name) }
+    }
+  }
+}
+
+pub fn name_layers(groups: [Group], standard: Standard) -> Map<Group, Text> {
+  claim if succeeds {
+    every group in groups { result.has(group) }
+  }
+
+  claim if succeeds { are_distinct(result) }
+  claim if succeeds { are_permitted(result, standard) }
+
+  declared = Set.of(standard.styles.keys().map(name => name_key(name)))
+  var names = Map<Group, Text>(), used = Set<Text>(), unnamed = List<Group>(), review_count = 0
+  for group in groups {
+    invariant every _, given in names { used.has(name_key(given)) }
+    invariant are_distinct(names)
+    invariant are_permitted(names, standard)
+
+    var name = permitted_name(group.base, standard.suffixes, used, declared)
+    if group.base == standard.review_layer {
+      review_count += 1
+      if name is none {
+        name = numbered_name(group.base, review_count, used, declared)
+      }
+    }
+
+    if name is some(chosen) {
+      used.add(name_key(chosen))
+      names[group] = chosen
+    } else {
+      unnamed.push(group)
+    }
+  }
+
+  if not unnamed.is_empty() { fail TooFewSuffixes { unnamed } }
+  names
+}
+
+// A suffix is skipped if it would spell another declared layer, which means something else.
+fn permitted_name(base: Text, suffixes: [Text], used: Set<Text>, declared: Set<Text>) -> Text? {
+  claim if result is some(name) {
+    is_permitted(name, base, suffixes) and not used.has(name_key(name))
+  }
+
+  if not used.has(name_key(base)) { return base }
+  for suffix in suffixes {
+    name = base + suffix
+    if is_free(name, used, declared) { return name }
+  }
+
+  none
+}
+
+fn numbered_name(base: Text, first_number: Int, used: Set<Text>, declared: Set<Text>) -> Text {
+  claim not used.has(name_key(result))
+
+  var number = first_number
+  loop {
+    name = "{base}-{number}"
+    if is_free(name, used, declared) { return name }
+    number += 1
+  }
+}
+
+fn is_free(name: Text, used: Set<Text>, declared: Set<Text>) -> Bool {
+  key = name_key(name)
+  not used.has(key) and not declared.has(key)
+}
+
+// Layer 0 is shown everywhere. Only objects that inherit their insert's layer are left on it.
+pub fn declare_layers(
+  names: Map<Group, Text>,
+  standard: Standard,
+  sheet_count: Size,
+) -> Map<Text, Layer> {
+  var layers = Map<Text, Layer>()
+  layers[layer_zero] = Layer { style: default_style, hidden_on: List.filled(sheet_count, false) }
+  for group, name in names {
+    layers[name] = Layer { style: standard.styles[group.base], hidden_on: group.hidden_on }
+  }
+
+  layers
+}

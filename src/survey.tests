@@ -1,0 +1,45 @@
+import ./drawing_reader { read_drawing }
+import ./standard { read_standard }
+
+fn survey_of(drawing_text: Str, rules: Str) -> Survey {
+  standard = read_standard("layer A\nlayer B\nreview R\n{rules}")
+  survey_drawing(read_drawing(drawing_text), standard.rules)
+}
+
+fn Survey.verdict_at(self, path: [Int]) -> Verdict {
+  var number = @top_level[path[0]]
+  for member in path[1..] { number = @placements[number].members[member] }
+  @placements[number].verdict
+}
+
+const bathroom = """
+  layer Louças color=cyan
+  symbol Tap
+    object 1 Arc layer=0 :
+  end
+  symbol Sink
+    insert 1 Tap layer=0 :
+  end
+  insert 1 Sink layer=Louças :
+  insert 2 Tap layer=Louças :
+  """
+
+test "rules see the layer and style that an object inherits" {
+  survey = survey_of(bathroom, "rule layer=LOU?AS color=cyan kind=arc -> A\nrule kind=insert -> B")
+  expect survey.verdict_at([0, 0, 0]) == :mapped("A") and survey.verdict_at([0, 0]) == :mapped("B")
+}
+
+test "a symbol condition covers the insert and all that's inside it" {
+  survey = survey_of(bathroom, "rule symbol=s* -> A\nrule symbol!=s* -> B")
+  expect survey.verdict_at([0]) == :mapped("A") and survey.verdict_at([0, 0, 0]) == :mapped("A")
+  expect survey.verdict_at([1]) == :mapped("B") and survey.verdict_at([1, 0]) == :mapped("B")
+}
+
+test "symbols that double at each of 100 levels aren't flattened" {
+  var text = "symbol S0\nobject 1 line layer=0 :\nend\ninsert 1 S100 layer=0 :\n"
+  for level in 0..100 {
+    text += "symbol S{level + 1}\ninsert 1 S{level} layer=0 :\ninsert 2 S{level} layer=0 :\nend\n"
+  }
+
+  expect survey_of(text, "rule symbol=* -> A").placements.size == 102
+}
