@@ -1,0 +1,191 @@
+// What the user is told about a conversion. Objects are named as they are in the new drawing.
+import unicode
+import ./appearance { Appearance }
+import ./conversion { Conversion }
+import ./drawing { Drawing, HiddenOn, Object, layer_zero }
+import ./layer_plan { Group, group_of }
+import ./standard { Standard }
+import ./style { Property }
+import ./survey { Survey }
+import ./syntax { quote }
+
+type Row = List<Text>
+
+// An object in a symbol gets a row for each different thing that happens to it.
+type Report {
+  original: read Drawing,
+  survey: read Survey,
+  conversion: read Conversion,
+  conflicts: Set<Row> = Set(),
+  unclassified: Set<Row> = Set(),
+  overrides: Set<Row> = Set(),
+}
+
+pub fn write_report(original: Drawing, survey: Survey, conversion: Conversion) -> Text {
+  var report = Report { original, survey, conversion }
+  report.note_objects("", original.objects, conversion.drawing.objects, survey.top_level)
+  for number, placement in survey.placements {
+    :insert(symbol) = placement.content else continue
+    :insert(version) = conversion.outcomes[number].content else panic("an insert stays an insert")
+    rewritten = conversion.drawing.symbols[version]
+    report.note_objects("{quote(version)}/", original.symbols[symbol], rewritten, placement.members)
+  }
+
+  unused: List<Row> = conversion.versions.filter_map((symbol, versions) => {
+    if versions.is_empty() { [quote(symbol)] } else { none }
+  })
+
+  sections = [
+    section("Layers", ["LAYER", "FROM", "HIDDEN ON"], report.layer_rows()),
+    section("Conflicting rules", object_columns + ["RULES"], report.conflicts.keys()),
+    section("Unclassified objects", object_columns, report.unclassified.keys()),
+    section("Style overrides", object_columns + ["OVERRIDES"], report.overrides.keys()),
+    section("Duplicated symbols", ["SYMBOL", "VERSION", "INSERTED ON"], report.version_rows()),
+    section("Unused symbols, left out", ["SYMBOL"], unused),
+  ]
+  sheets = original.sheets.size.with_noun("sheet", "sheets")
+  "Checked {sheets}: the same objects, geometry and styles as before.\n\n" + sections.join("\n")
+}
+
+const object_columns: Row = ["OBJECT", "KIND", "FROM", "TO"]
+
+fn section(title: Str, columns: Row, take rows: List<Row>) -> Text {
+  if rows.is_empty() { return "{title}: none\n" }
+  rows.insert(0, columns)
+  "{title}:\n" + indented_table(rows)
+}
+
+fn indented_table(take rows: List<Row>) -> Text {
+  for edit row in rows { row.insert(0, "") }
+  unicode.format_table(rows, [])
+}
+
+fn Report.note_objects(
+  edit self,
+  prefix: Str,
+  objects: [Object],
+  rewritten: [Object],
+  placements: [Int],
+) {
+  for index, object in objects {
+    placement = @survey.placements[placements[index]]
+    outcome = @conversion.outcomes[placements[index]]
+    overrides = @describe_overrides(object, rewritten[index], outcome.appearance)
+    if placement.verdict is :mapped(_) and overrides.is_empty() { continue }
+
+    kind: Text = match outcome.content {
+      :shape(name) => quote(name)
+      :insert(symbol) => "insert of {quote(symbol)}"
+    }
+
+    from = quote(placement.appearance.layer)
+    row: Row = [prefix + quote(object.id), kind, from, quote(outcome.appearance.layer)]
+    if not overrides.is_empty() { @overrides.put(row + [overrides.join(", ")]) }
+    match placement.verdict {
+      :mapped(_) => {}
+      :unclassified => @unclassified.put(row)
+      :conflict(rules) => {
+        named = rules.map(rule => "{quote(rule.target)} (line {rule.line})")
+        @conflicts.put(row + [named.join(", ")])
+      }
+    }
+  }
+}
+
+// An override is a value that the object sets itself, or inherits against its new layer's.
+fn Report.describe_overrides(
+  self,
+  object: Object,
+  rewritten: Object,
+  printed: Appearance,
+) -> List<Text> {
+  layer_style = @conversion.drawing.layers[printed.layer].style
+  Property.all.filter_map(property => {
+    value = printed.style.get(property)
+    is_own = rewritten.settings.get(property) is :own(_)
+    if not is_own and value == layer_style.get(property) { return none }
+    origin = match object.settings.get(property) {
+      :by_layer => "added"
+      :by_block => "inherited"
+      :own(_) => "kept"
+    }
+
+    "{property.name}={quote(value)} ({origin})"
+  })
+}
+
+fn Report.layer_rows(self) -> List<Row> {
+  var sources = Map<Text, Set<Text>>()
+  for number, placement in @survey.placements {
+    layer = @conversion.outcomes[number].appearance.layer
+    sources.get_or_insert(layer, Set()).add(placement.appearance.layer)
+  }
+
+  var rows = List<Row>()
+  for name, layer in @conversion.drawing.layers {
+    if name == layer_zero { continue }
+    rows.append(source_rows(quote(name), sources[name], layer.hidden_on, @original.sheets))
+  }
+
+  rows
+}
+
+// A row for each original layer that feeds a new one. Only the first names the new one.
+fn source_rows(label: Text, sources: Set<Text>, hidden_on: HiddenOn, sheets: [Text]) -> List<Row> {
+  var hiding = List<Text>()
+  for sheet, name in sheets {
+    if hidden_on[sheet] { hiding.push(quote(name)) }
+  }
+
+  var rows: List<Row> = sources.keys().sorted().map(source => ["", quote(source)])
+  rows[0][0] = label
+  rows[0].push(if hiding.is_empty() { "-" } else { hiding.join(", ") })
+  rows
+}
+
+fn Report.version_rows(self) -> List<Row> {
+  var layers_by_version = Map<Text, Set<Text>>()
+  for outcome in @conversion.outcomes {
+    :insert(version) = outcome.content else continue
+    layers_by_version.get_or_insert(version, Set()).add(quote(outcome.appearance.layer))
+  }
+
+  var rows = List<Row>()
+  for symbol, versions in @conversion.versions {
+    if versions.size < 2 { continue }
+    for version in versions {
+      rows.push([quote(symbol), quote(version), layers_by_version[version].keys().join(", ")])
+    }
+  }
+
+  rows
+}
+
+// Says which objects can't share a layer, for each layer that ran out of suffixes.
+pub fn explain_shortage(
+  unnamed: [Group],
+  original: Drawing,
+  survey: Survey,
+  standard: Standard,
+) -> Text {
+  var sources = Map<Group, Set<Text>>()
+  for placement in survey.placements {
+    sources.get_or_insert(group_of(placement, standard), Set()).add(placement.appearance.layer)
+  }
+
+  var text = ""
+  for base in Set.of(unnamed.map(group => group.base)) {
+    var rows: List<Row> = [["GROUP", "FROM", "HIDDEN ON"]], count = 0
+    for group, layers in sources {
+      if group.base != base { continue }
+      count += 1
+      rows.append(source_rows("{count}", layers, group.hidden_on, original.sheets))
+    }
+
+    missing = unnamed.count(group => group.base == base).with_noun("more suffix", "more suffixes")
+    text.add("{quote(base)} needs {missing}, for {count} groups that are on different sheets:\n")
+    text.add(indented_table(rows))
+  }
+
+  text
+}

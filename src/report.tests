@@ -1,0 +1,95 @@
+import ./drawing_reader { read_drawing }
+import ./layer_plan { TooFewSuffixes }
+import ./standard { read_standard }
+
+fn report_of(drawing_text: Str, suffixes: Str) -> Text {
+  original = read_drawing(drawing_text)
+  standard = read_standard("""
+    layer A
+    layer B
+    rule kind=line,insert -> A
+    rule kind=text,line color=blue -> B
+    rule kind=arc -> B
+    review R color=blue
+    suffixes {suffixes}
+    """)
+  found = survey.survey_drawing(original, standard.rules)
+  converted = conversion.convert(original, found, standard) catch TooFewSuffixes { unnamed } {
+    return explain_shortage(unnamed, original, found, standard)
+  }
+
+  write_report(original, found, converted)
+}
+
+const busy_drawing = """
+  layer Plain
+  layer "Old work"
+  layer Blue color=blue
+  symbol Door
+    object 1 arc layer=0 color=byblock :
+  end
+  symbol Spare
+  end
+  insert 1 Door layer=Plain :
+  insert 2 Door layer="Old work" color=red :
+  insert 3 Door layer="Old work" color=red :
+  object 4 line layer=Blue :
+  object 5 spline layer=Blue :
+  object 6 text layer=Blue linetype=continuous :
+  sheet "New work" hides="Old work"
+  """
+
+test "the report lists all that needs a person's attention" {
+  expect report_of(busy_drawing, "-X") == """
+    Checked 1 sheet: the same objects, geometry and styles as before.
+
+    Layers:
+      LAYER  FROM        HIDDEN ON
+      A      Plain       -
+      A-X    "Old work"  "New work"
+      B      Blue        -
+             Plain
+      B-X    "Old work"  "New work"
+      R      Blue        -
+
+    Conflicting rules:
+      OBJECT  KIND  FROM  TO  RULES
+      4       line  Blue  R   A (line 3), B (line 4)
+
+    Unclassified objects:
+      OBJECT  KIND    FROM  TO
+      5       spline  Blue  R
+
+    Style overrides:
+      OBJECT    KIND              FROM        TO   OVERRIDES
+      2         insert of Door_2  "Old work"  A-X  color=red (kept)
+      3         insert of Door_2  "Old work"  A-X  color=red (kept)
+      6         text              Blue        B    color=blue (added), linetype=continuous (kept)
+      Door_2/1  arc               "Old work"  B-X  color=red (inherited)
+
+    Duplicated symbols:
+      SYMBOL  VERSION  INSERTED ON
+      Door    Door     A
+      Door    Door_2   A-X
+
+    Unused symbols, left out:
+      SYMBOL
+      Spare
+
+    """
+}
+
+test "a shortage of suffixes is explained for each layer" {
+  expect report_of(busy_drawing, "") == """
+    A needs 1 more suffix, for 2 groups that are on different sheets:
+      GROUP  FROM        HIDDEN ON
+      1      Plain       -
+      2      "Old work"  "New work"
+    B needs 1 more suffix, for 2 groups that are on different sheets:
+      GROUP  FROM        HIDDEN ON
+      1      Blue        -
+             Plain
+      2      "Old work"  "New work"
+
+    """
+}
