@@ -13,22 +13,22 @@ Layers:
   REVISAR-A  RASCUNHO         "Planta nova", Demolição
 
 Conflicting rules:
-  OBJECT  KIND  FROM     TO       RULES
-  16      text  PAREDES  REVISAR  A-WALL (line 7), A-ANNO (line 9)
+  PAREDES -> REVISAR: text matches A-WALL (line 7), A-ANNO (line 9)
+    16
 
 Unclassified objects:
-  OBJECT  KIND    FROM      TO
-  17      spline  RASCUNHO  REVISAR-A
+  RASCUNHO -> REVISAR-A: spline matches no rule
+    17
 
 Style overrides:
-  OBJECT      KIND                FROM             TO        OVERRIDES
-  11          line                DIVISÓRIAS       A-WALL    weight=0.25 (added)
-  12          line                PAREDES-DEMOLIR  A-WALL-A  color=yellow (added), linetype=dashed (added)
-  14          insert of PORTA_2   PORTAS-DEMOLIR   A-DOOR-A  color=yellow (added), linetype=dashed (added)
-  16          text                PAREDES          REVISAR   color=white (added), weight=0.50 (added)
-  PORTA_2/1   arc                 PORTAS-DEMOLIR   A-DOOR-A  color=yellow (added), linetype=dashed (added)
-  PORTA_2/2   insert of MAÇANETA  PORTAS-DEMOLIR   A-DOOR-A  color=yellow (added), linetype=dashed (added)
-  MAÇANETA/1  circle              PORTAS-DEMOLIR   A-DOOR-A  color=yellow (added), linetype=dashed (added)
+  DIVISÓRIAS -> A-WALL: weight=0.25 (added)
+    11
+  PAREDES-DEMOLIR -> A-WALL-A: color=yellow (added), linetype=dashed (added)
+    12
+  PORTAS-DEMOLIR -> A-DOOR-A: color=yellow (added), linetype=dashed (added)
+    14 PORTA_2/1 PORTA_2/2 MAÇANETA/1
+  PAREDES -> REVISAR: color=white (added), weight=0.50 (added)
+    16
 
 Duplicated symbols:
   SYMBOL  VERSION  INSERTED ON

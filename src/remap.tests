@@ -133,7 +133,16 @@ fn is_listed(report_text: Str, title: Str, chain: [Object]) -> Bool {
   }
 
   section = report_text.split_text("\n\n").first_where(part => part.starts_with(title)) else ""
-  section.lines().any(line => line.words().first() == label and line.words().has(layer_of(chain)))
+  var is_about_layer = false
+  for line in section.lines() {
+    if not line.starts_with("    ") {
+      is_about_layer = line.contains("-> {layer_of(chain)}:")
+    } else if is_about_layer and line.words().has(label) {
+      return true
+    }
+  }
+
+  false
 }
 
 test "a conversion agrees with the model" (sample: Sample) {

@@ -2,7 +2,7 @@
 import unicode
 import ./appearance { Appearance }
 import ./conversion { Conversion }
-import ./drawing { Drawing, HiddenOn, Object, layer_zero }
+import ./drawing { Content, Drawing, HiddenOn, Object, layer_zero }
 import ./layer_plan { Group, group_of }
 import ./standard { Standard }
 import ./style { Property }
@@ -11,14 +11,17 @@ import ./syntax { quote }
 
 type Row = List<Text>
 
-// An object in a symbol gets a row for each different thing that happens to it.
+// The objects that each finding is about. One in a symbol can be under several, since its inserts
+// may be on different layers.
+type Findings = Map<Text, Set<Text>>
+
 type Report {
   original: read Drawing,
   survey: read Survey,
   conversion: read Conversion,
-  conflicts: Set<Row> = Set(),
-  unclassified: Set<Row> = Set(),
-  overrides: Set<Row> = Set(),
+  conflicts: Findings = Map(),
+  unclassified: Findings = Map(),
+  overrides: Findings = Map(),
 }
 
 pub fn write_report(original: Drawing, survey: Survey, conversion: Conversion) -> Text {
@@ -36,20 +39,47 @@ pub fn write_report(original: Drawing, survey: Survey, conversion: Conversion) -
   })
 
   sections = [
-    section("Layers", ["LAYER", "FROM", "HIDDEN ON"], report.layer_rows()),
-    section("Conflicting rules", object_columns + ["RULES"], report.conflicts.keys()),
-    section("Unclassified objects", object_columns, report.unclassified.keys()),
-    section("Style overrides", object_columns + ["OVERRIDES"], report.overrides.keys()),
-    section("Duplicated symbols", ["SYMBOL", "VERSION", "INSERTED ON"], report.version_rows()),
-    section("Unused symbols, left out", ["SYMBOL"], unused),
+    table_section("Layers", ["LAYER", "FROM", "HIDDEN ON"], report.layer_rows()),
+    findings_section("Conflicting rules", report.conflicts),
+    findings_section("Unclassified objects", report.unclassified),
+    findings_section("Style overrides", report.overrides),
+    table_section(
+      "Duplicated symbols",
+      ["SYMBOL", "VERSION", "INSERTED ON"],
+      report.version_rows(),
+    ),
+    table_section("Unused symbols, left out", ["SYMBOL"], unused),
   ]
   sheets = original.sheets.size.with_noun("sheet", "sheets")
   "Checked {sheets}: the same objects, geometry and styles as before.\n\n" + sections.join("\n")
 }
 
-const object_columns: Row = ["OBJECT", "KIND", "FROM", "TO"]
+const line_width = 100
 
-fn section(title: Str, columns: Row, take rows: List<Row>) -> Text {
+fn findings_section(title: Str, findings: Findings) -> Text {
+  if findings.is_empty() { return "{title}: none\n" }
+
+  var text = "{title}:\n"
+  for finding, labels in findings {
+    text.add("  {finding}\n")
+    var line = ""
+    for label in labels {
+      if not line.is_empty() and line.size + label.size >= line_width {
+        text.add("{line}\n")
+        line.clear()
+      }
+
+      line.add(if line.is_empty() { "    " } else { " " })
+      line.add(label)
+    }
+
+    text.add("{line}\n")
+  }
+
+  text
+}
+
+fn table_section(title: Str, columns: Row, take rows: List<Row>) -> Text {
   if rows.is_empty() { return "{title}: none\n" }
   rows.insert(0, columns)
   "{title}:\n" + indented_table(rows)
@@ -73,22 +103,31 @@ fn Report.note_objects(
     overrides = @describe_overrides(object, rewritten[index], outcome.appearance)
     if placement.verdict is :mapped(_) and overrides.is_empty() { continue }
 
-    kind: Text = match outcome.content {
-      :shape(name) => quote(name)
-      :insert(symbol) => "insert of {quote(symbol)}"
+    label = prefix + quote(object.id)
+    move = "{quote(placement.appearance.layer)} -> {quote(outcome.appearance.layer)}"
+    if not overrides.is_empty() {
+      @overrides.get_or_insert("{move}: {overrides.join(", ")}", Set()).add(label)
     }
 
-    from = quote(placement.appearance.layer)
-    row: Row = [prefix + quote(object.id), kind, from, quote(outcome.appearance.layer)]
-    if not overrides.is_empty() { @overrides.put(row + [overrides.join(", ")]) }
     match placement.verdict {
       :mapped(_) => {}
-      :unclassified => @unclassified.put(row)
+      :unclassified => {
+        finding = "{move}: {describe_content(placement.content)} matches no rule"
+        @unclassified.get_or_insert(finding, Set()).add(label)
+      }
       :conflict(rules) => {
-        named = rules.map(rule => "{quote(rule.target)} (line {rule.line})")
-        @conflicts.put(row + [named.join(", ")])
+        named = rules.map(rule => "{quote(rule.target)} (line {rule.line})").join(", ")
+        finding = "{move}: {describe_content(placement.content)} matches {named}"
+        @conflicts.get_or_insert(finding, Set()).add(label)
       }
     }
+  }
+}
+
+fn describe_content(content: Content) -> Text {
+  match content {
+    :shape(kind) => quote(kind)
+    :insert(symbol) => "insert of {quote(symbol)}"
   }
 }
 

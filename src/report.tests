@@ -53,19 +53,20 @@ test "the report lists all that needs a person's attention" {
       R      Blue        -
 
     Conflicting rules:
-      OBJECT  KIND  FROM  TO  RULES
-      4       line  Blue  R   A (line 3), B (line 4)
+      Blue -> R: line matches A (line 3), B (line 4)
+        4
 
     Unclassified objects:
-      OBJECT  KIND    FROM  TO
-      5       spline  Blue  R
+      Blue -> R: spline matches no rule
+        5
 
     Style overrides:
-      OBJECT    KIND              FROM        TO   OVERRIDES
-      2         insert of Door_2  "Old work"  A-X  color=red (kept)
-      3         insert of Door_2  "Old work"  A-X  color=red (kept)
-      6         text              Blue        B    color=blue (added), linetype=continuous (kept)
-      Door_2/1  arc               "Old work"  B-X  color=red (inherited)
+      "Old work" -> A-X: color=red (kept)
+        2 3
+      Blue -> B: color=blue (added), linetype=continuous (kept)
+        6
+      "Old work" -> B-X: color=red (inherited)
+        Door_2/1
 
     Duplicated symbols:
       SYMBOL  VERSION  INSERTED ON
@@ -92,4 +93,12 @@ test "a shortage of suffixes is explained for each layer" {
       2      "Old work"  "New work"
 
     """
+}
+
+test "a long list of objects is wrapped, and none is dropped" {
+  labels = List.filled_by(100, number => "Door/{number}")
+  text = findings_section("Title", Map.of_pairs([("finding", Set.of(labels))]))
+  lines = text.lines()
+  expect lines.all(line => line.size <= 100)
+  expect lines[2..].map(line => line.trim()).join(" ") == labels.join(" ")
 }
