@@ -22,3 +22,21 @@ SPEC.md is a brief, so these were decided without the owner.
    Everything else goes to the layer that its rules name.
 6. Apart from review layers, I deliver only the client's layers, with suffixes that it permits.
 7. My own files are never overwritten, and a failed run never leaves half a drawing.
+
+## Other rules
+- A layer's plain name goes to the objects that are on the most sheets. The rest take suffixes in
+  the standard's order, so a suffix has no meaning of its own and can change when the sheets do.
+- A suffix is skipped where it would spell another layer that the standard declares.
+- The review layer is split by sheets too. After the suffixes it takes numbers, as in REVISAR-4.
+- A suffixed layer has the style of the plain one. Only layers that are used are written, and layer 0.
+- An insert is classified like any object, and so is each object inside it, separately.
+- A color, line type or weight that an object sets itself, or sets to `byblock`, is left as it is.
+  One that came from its layer becomes `byblock` or a value if the new layer's differs.
+- An override is marked `added` if the conversion made it, `kept` if the object had it, and
+  `inherited` if the object was already `byblock`.
+- A symbol is copied when no version so far can serve an insert, which may not give the fewest
+  copies. Copies are named PORTA_2, PORTA_3 and so on, skipping names in use.
+- Colors and line types are compared as names, so `1` isn't `red`. They're written in lower case.
+- Comments aren't copied, and lines are written with LF.
+- A drawing with no sheets is accepted, and then nothing needs a suffix.
+- A symbol that contains itself, an undeclared name and a repeated name or id are all refused.
