@@ -1,5 +1,6 @@
 // Works out how an object prints, from its own settings and the insert that it lies in.
 import ./drawing { Drawing, HiddenOn, Layer, Object, layer_zero }
+import ./placed
 import ./style { Property, Style, default_style }
 
 // `layer` is the one that the object is on in effect, once layer 0 has been resolved.
@@ -14,6 +15,7 @@ pub fn top_level(sheet_count: Size) -> Appearance {
 
 // `outer` is the appearance of the insert that the object lies in.
 pub fn appearance_of(object: Object, outer: Appearance, layers: Map<Text, Layer>) -> Appearance {
+  claim placed.printed(object, outer, layers) == result
   claim result.layer == if object.layer == "0" { outer.layer } else { object.layer }
 
   // Hiding an insert hides all that's in it, whatever layers that is on.

@@ -1,5 +1,8 @@
 // The mapping rules, which say what client's layer an object belongs on.
 import glob
+import unicode { name_key }
+import ./drawing { Object }
+import ./placed { Placed }
 import ./style { Property, Style }
 
 pub type Subject = layer | kind | symbol | style(Property)
@@ -18,6 +21,83 @@ pub data Facts {
 }
 
 pub type Verdict = mapped(target: Text) | conflict(matching: List<Rule>) | unclassified
+
+// When a rule matches an object of the drawing, as README.md says. The code only looks at Facts.
+pub spec fn Rule.applies_to(self, placed: Placed) -> Bool {
+  opaque
+  every condition in @conditions {
+    is_found = any pattern in condition.patterns { is_match(pattern, condition.subject, placed) }
+    if condition.is_negated { not is_found } else { is_found }
+  }
+}
+
+spec fn is_match(pattern: Text, subject: Subject, placed: Placed) -> Bool {
+  match subject {
+    :layer => matches_name(pattern, placed.appearance.layer)
+    :kind => match placed.object.content {
+      :shape(kind) => matches_name(pattern, kind)
+      :insert(_) => glob.matches_wildcard(pattern, "insert")
+    }
+    :symbol => inserts_match(pattern, placed.chain)
+    :style(property) => glob.matches_wildcard(pattern, placed.appearance.style.get(property))
+  }
+}
+
+pub spec fn inserts_match(pattern: Text, chain: [Object]) -> Bool {
+  any object in chain {
+    object.content is :insert(symbol) and matches_name(pattern, symbol)
+  }
+}
+
+pub spec fn matches_name(pattern: Text, name: Text) -> Bool {
+  glob.matches_wildcard(pattern, name_key(name))
+}
+
+pub spec fn Verdict.is_right(self, rules: [Rule], placed: Placed) -> Bool {
+  opaque
+  match self {
+    :unclassified => not any rule in rules { rule.applies_to(placed) }
+    :mapped(target) => (any rule in rules { rule.applies_to(placed) }) and every rule in rules {
+      if rule.applies_to(placed) { rule.target == target }
+    }
+    :conflict(matching) => (every rule in matching { rules.has(rule) and rule.applies_to(placed) })
+      and (every rule in rules {
+        if rule.applies_to(placed) { matching.has(rule) }
+      })
+      and any rule in matching { rule.target != matching[0].target }
+  }
+}
+
+pub spec fn is_symbol_pattern(pattern: Text, rules: [Rule]) -> Bool {
+  any rule in rules {
+    any condition in rule.conditions {
+      condition.subject is :symbol and condition.patterns.has(pattern)
+    }
+  }
+}
+
+// Of the rules' symbol patterns, `found` has just those that match a symbol in the chain.
+pub spec fn are_patterns_of(found: [Text], chain: [Object], rules: [Rule]) -> Bool {
+  every pattern: Text {
+    if is_symbol_pattern(pattern, rules) { found.has(pattern) == inserts_match(pattern, chain) }
+  }
+}
+
+pub spec fn Facts.describe(self, placed: Placed, rules: [Rule]) -> Bool {
+  @layer == name_key(placed.appearance.layer)
+    and (if placed.object.content is :shape(kind) {
+      @kind == name_key(kind)
+    } else {
+      @kind == "insert"
+    })
+    and @style == placed.appearance.style
+    and are_patterns_of(@symbol_patterns, placed.chain, rules)
+}
+
+proof fn facts_decide(rules: [Rule], facts: Facts, placed: Placed) {
+  require facts.describe(placed, rules)
+  claim every rule in rules { rule.matches(facts) == rule.applies_to(placed) }
+}
 
 fn Facts.match_pattern(self, subject: Subject, pattern: Text) -> Bool {
   match subject {
@@ -55,13 +135,42 @@ pub fn classify(rules: [Rule], facts: Facts) -> Verdict {
   :conflict(matching)
 }
 
+pub proof fn classifies_rightly(rules: [Rule], facts: Facts, placed: Placed) {
+  require facts.describe(placed, rules)
+  claim if classify(rules, facts) returns verdict { verdict.is_right(rules, placed) }
+
+  facts_decide(rules, facts, placed)
+}
+
 // Returns the rules' symbol patterns that match a symbol's name.
-pub fn symbol_patterns_matching(rules: [Rule], name_key: Str) -> List<Text> {
+pub fn symbol_patterns_matching(rules: [Rule], symbol: Text) -> List<Text> {
+  claim every pattern in result { matches_name(pattern, symbol) }
+  claim every pattern: Text {
+    if is_symbol_pattern(pattern, rules) and matches_name(pattern, symbol) { result.has(pattern) }
+  }
+
+  key = name_key(symbol)
   var found = List<Text>()
-  for rule in rules {
-    for condition in rule.conditions {
+  for done, rule in rules {
+    invariant every pattern in found { matches_name(pattern, symbol) }
+    invariant every pattern: Text {
+      if is_symbol_pattern(pattern, rules[..done]) and matches_name(pattern, symbol) {
+        found.has(pattern)
+      }
+    }
+
+    spec earlier = found
+    for at, condition in rule.conditions {
+      invariant every pattern in found { matches_name(pattern, symbol) }
+      invariant every pattern in earlier { found.has(pattern) }
+      invariant every seen in rule.conditions[..at] {
+        every pattern in seen.patterns {
+          if seen.subject is :symbol and matches_name(pattern, symbol) { found.has(pattern) }
+        }
+      }
+
       if condition.subject is not :symbol { continue }
-      found.append(condition.patterns.filter(pattern => glob.matches_wildcard(pattern, name_key)))
+      found.append(condition.patterns.filter(pattern => glob.matches_wildcard(pattern, key)))
     }
   }
 

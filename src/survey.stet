@@ -3,7 +3,10 @@
 import unicode
 import ./appearance { Appearance, appearance_of }
 import ./drawing { Content, Drawing, Object }
-import ./mapping { Facts, Rule, Verdict }
+import ./mapping { Facts, Rule, Verdict, are_patterns_of, is_symbol_pattern, matches_name }
+import ./placed { Address, Placed, paper, placed_at, printed }
+
+part proofs/survey
 
 // All that decides what becomes of a placed object and, for an insert, of what's in it.
 data Situation { content: Content, appearance: Appearance, symbol_patterns: List<Text> }
@@ -21,11 +24,41 @@ pub data Survey {
   top_level: List<Int>,  // The placement of each of the drawing's own objects.
 }
 
+pub spec fn Survey.number_at(self, address: Address) -> Int? {
+  match address {
+    :top_level(index) => @top_level.get(index)
+    :inside(around, index) => (try @placements.get(try @number_at(around))).members.get(index)
+  }
+}
+
+// Each object of the flattened drawing has a placement, which says how it prints and what the rules
+// make of it.
+pub spec fn Survey.describes(self, drawing: Drawing, rules: [Rule]) -> Bool {
+  every address: Address {
+    match placed_at(drawing, address) {
+      none => @number_at(address) is none
+      some(object) => @number_at(address) is some(number)
+        and @placements.get(number) is some(placement)
+        and placement.content == object.object.content
+        and placement.appearance == object.appearance
+        and placement.verdict.is_right(rules, object)
+    }
+  }
+}
+
 pub fn survey_drawing(drawing: Drawing, rules: [Rule]) -> Survey {
+  claim result.describes(drawing, rules)
+
+  // Each placement stands for some object, so an unused symbol never calls for a review.
+  claim every number in 0..result.placements.size {
+    any address: Address { result.number_at(address) == number }
+  }
+
   var surveyor = Surveyor { drawing }
   for name, _ in drawing.symbols {
-    surveyor.patterns_by_symbol[name] =
-      mapping.symbol_patterns_matching(rules, unicode.name_key(name))
+    invariant lists_patterns(surveyor.patterns_by_symbol, rules)
+
+    surveyor.patterns_by_symbol[name] = mapping.symbol_patterns_matching(rules, name)
   }
 
   top_level = surveyor.place(drawing.objects, appearance.top_level(drawing.sheets.size), [])
@@ -33,6 +66,18 @@ pub fn survey_drawing(drawing: Drawing, rules: [Rule]) -> Survey {
   // Looking into an insert may add situations, which this loop reaches in their turn.
   var placements = List<Placement>()
   while placements.size < surveyor.situations.size {
+    invariant identical(surveyor.drawing, drawing)
+    invariant lists_patterns(surveyor.patterns_by_symbol, rules)
+    invariant surveyor.has_placed(top_level, drawing.objects, paper(drawing), [])
+    invariant placements.size <= surveyor.situations.size
+    invariant every number, placement in placements {
+      surveyor.has_examined(number, placement, rules)
+    }
+
+    invariant every number in 0..surveyor.situations.size {
+      is_reached(number, top_level, placements)
+    }
+
     situation = copy surveyor.situations.key_at(placements.size)
     members: List<Int> = match situation.content {
       :shape(_) => []
@@ -48,7 +93,9 @@ pub fn survey_drawing(drawing: Drawing, rules: [Rule]) -> Survey {
     })
   }
 
-  Survey { placements, top_level }
+  survey = Survey { placements, top_level }
+  proof survey_is_complete(surveyor, survey, rules)
+  survey
 }
 
 type Surveyor {
@@ -64,8 +111,16 @@ fn Surveyor.place(
   outer: Appearance,
   outer_patterns: [Text],
 ) -> List<Int> {
+  claim @extends(old self)
+  claim @has_placed(result, objects, outer, outer_patterns)
+  claim every number in old @situations.size..@situations.size { result.has(number) }
+
   var numbers = List<Int>()
-  for object in objects {
+  for done, object in objects {
+    invariant @extends(old self)
+    invariant @has_placed(numbers, objects[..done], outer, outer_patterns)
+    invariant every number in old @situations.size..@situations.size { numbers.has(number) }
+
     var symbol_patterns = copy outer_patterns
     if object.content is :insert(symbol) {
       symbol_patterns.extend(@patterns_by_symbol[symbol])
