@@ -1,66 +1,116 @@
-// Compares two drawings as they print. It knows nothing of how one was made from the other.
+// Checks a new drawing against the original and the client's standard. It knows nothing of how one
+// was made from the other, since the survey only describes the original.
+import unicode { name_key }
 import ./appearance { Appearance, appearance_of }
-import ./drawing { Drawing, HiddenOn, Object }
+import ./drawing { Drawing, Object, layer_zero }
+import ./layer_plan { Group, group_of }
+import ./standard { Standard }
+import ./survey { Survey }
 
-// Each case but the first two holds an object's id.
 pub type Difference =
   | sheets
   | object_count
-  | object(Text)
-  | visibility(Text)
-  | style(Text)
-  | shares_layer(Text)  // With an object that's on other sheets.
+  | object(id: Text)
+  | visibility(id: Text)
+  | style(id: Text)
+  | shares_layer(id: Text)  // With an object that's on other sheets, or belongs on another layer.
+  | wrong_layer(name: Text)
+  | layer_style(name: Text)
+  | unused_layer(name: Text)
 
 // An insert, as it is in each drawing.
-data InsertPair { symbol: Text, new_symbol: Text, outer: Appearance, new_outer: Appearance }
+data InsertPair { symbol: Text, placement: Int, new_symbol: Text, new_outer: Appearance }
 
 type Audit {
-  original: read Drawing,
+  survey: read Survey,
+  standard: read Standard,
   converted: read Drawing,
   inserts: Set<InsertPair> = Set(),
-  hidden_by_layer: Map<Text, HiddenOn> = Map(),  // Of the first object found on each new layer.
+  group_by_layer: Map<Text, Group> = Map(),  // Of the first object found on each new layer.
 }
 
-pub fn check_prints_the_same(original: Drawing, converted: Drawing) {
+pub fn check_conversion(original: Drawing, survey: Survey, standard: Standard, converted: Drawing) {
   if original.sheets != converted.sheets { fail Difference.sheets }
 
-  var audit = Audit { original, converted }, done = 0
-  top_level = appearance.top_level(original.sheets.size)
-  audit.compare(original.objects, converted.objects, top_level, top_level)
+  var audit = Audit { survey, standard, converted }, done = 0
+  top_level = appearance.top_level(converted.sheets.size)
+  audit.compare(original.objects, survey.top_level, converted.objects, top_level)
   while done < audit.inserts.size {
     pair = copy audit.inserts.key_at(done)
-    members = original.symbols[pair.symbol]
-    audit.compare(members, converted.symbols[pair.new_symbol], pair.outer, pair.new_outer)
+    audit.compare(
+      original.symbols[pair.symbol],
+      survey.placements[pair.placement].members,
+      converted.symbols[pair.new_symbol],
+      pair.new_outer,
+    )
     done += 1
   }
+
+  check_layers(converted, audit.group_by_layer, standard)
 }
 
 fn Audit.compare(
   edit self,
   objects: [Object],
+  placements: [Int],
   new_objects: [Object],
-  outer: Appearance,
   new_outer: Appearance,
 ) {
   if objects.size != new_objects.size { fail Difference.object_count }
 
   for index, object in objects {
-    new_object = new_objects[index]
-    id = object.id
-    if new_object.id != id or new_object.geometry != object.geometry { fail Difference.object(id) }
+    @compare_object(object, placements[index], new_objects[index], new_outer)
+  }
+}
 
-    before = appearance_of(object, outer, @original.layers)
-    after = appearance_of(new_object, new_outer, @converted.layers)
-    if after.hidden_on != before.hidden_on { fail Difference.visibility(id) }
-    if after.style != before.style { fail Difference.style(id) }
-    if @hidden_by_layer.get_or_insert(after.layer, after.hidden_on) != after.hidden_on {
-      fail Difference.shares_layer(id)
-    }
+fn Audit.compare_object(
+  edit self,
+  object: Object,
+  placement: Int,
+  new_object: Object,
+  new_outer: Appearance,
+) {
+  id = object.id
+  if new_object.id != id or new_object.geometry != object.geometry { fail Difference.object(id) }
 
-    if object.content is :insert(symbol) and new_object.content is :insert(new_symbol) {
-      @inserts.put(InsertPair { symbol, new_symbol, outer: before, new_outer: after })
-    } else if new_object.content != object.content {
-      fail Difference.object(id)
+  before = @survey.placements[placement]
+  after = appearance_of(new_object, new_outer, @converted.layers)
+  if after.hidden_on != before.appearance.hidden_on { fail Difference.visibility(id) }
+  if after.style != before.appearance.style { fail Difference.style(id) }
+
+  if object.content is :insert(symbol) and new_object.content is :insert(new_symbol) {
+    @inserts.put(InsertPair { symbol, placement, new_symbol, new_outer: after })
+  } else if new_object.content != object.content {
+    fail Difference.object(id)
+  }
+
+  group = group_of(before, @standard)
+  if @group_by_layer.get(after.layer) is some(first) {
+    if first != group { fail Difference.shares_layer(id) }
+  } else {
+    @group_by_layer[after.layer] = group
+  }
+}
+
+fn check_layers(converted: Drawing, group_by_layer: Map<Text, Group>, standard: Standard) {
+  declared = Set.of(standard.styles.keys().map(name => name_key(name)))
+  for name, group in group_by_layer {
+    is_variant =
+      has_permitted_suffix(name, group.base, standard) and not declared.has(name_key(name))
+    if name != group.base and not is_variant { fail Difference.wrong_layer(name) }
+    if converted.layers[name].style != standard.styles[group.base] {
+      fail Difference.layer_style(name)
     }
   }
+
+  for name, _ in converted.layers {
+    if name != layer_zero and not group_by_layer.has(name) { fail Difference.unused_layer(name) }
+  }
+}
+
+fn has_permitted_suffix(name: Text, base: Text, standard: Standard) -> Bool {
+  suffix = name.strip_prefix(base) else return false
+  is_number =
+    suffix.size > 1 and suffix[0] == '-' and suffix.bytes[1..].all(byte => byte.is_digit())
+  standard.suffixes.has(suffix) or (base == standard.review_layer and is_number)
 }

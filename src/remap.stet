@@ -7,25 +7,27 @@ import ./drawing_writer { write_drawing }
 import ./layer_plan { TooFewSuffixes }
 import ./report
 import ./standard { Standard }
-import ./survey
+import ./survey { Survey, survey_drawing }
 
 pub data Delivery { text: Text, report: Text, needs_review: Bool }
 
 pub data SuffixShortage { explanation: Text }
 
 pub fn remap(original: Drawing, standard: Standard) -> Delivery {
-  claim if succeeds { audit_text(original, result.text) is none }
+  claim if succeeds {
+    audit_text(original, survey_drawing(original, standard.rules), standard, result.text) is none
+  }
 
-  delivery = prepare(original, standard)
-  if audit_text(original, delivery.text) is some(problem) {
+  surveyed = survey_drawing(original, standard.rules)
+  delivery = prepare(original, surveyed, standard)
+  if audit_text(original, surveyed, standard, delivery.text) is some(problem) {
     panic("the new drawing failed its audit: {problem}")
   }
 
   delivery
 }
 
-fn prepare(original: Drawing, standard: Standard) -> Delivery {
-  surveyed = survey.survey_drawing(original, standard.rules)
+fn prepare(original: Drawing, surveyed: Survey, standard: Standard) -> Delivery {
   converted = conversion.convert(original, surveyed, standard) catch TooFewSuffixes { unnamed } {
     fail SuffixShortage {
       explanation: report.explain_shortage(unnamed, original, surveyed, standard),
@@ -40,7 +42,7 @@ fn prepare(original: Drawing, standard: Standard) -> Delivery {
 }
 
 // The text is read back, so that the audit covers the writer too.
-fn audit_text(original: Drawing, text: Str) -> Text? {
-  audit.check_prints_the_same(original, read_drawing(text)) catch e { return "{e}" }
+fn audit_text(original: Drawing, surveyed: Survey, standard: Standard, text: Str) -> Text? {
+  audit.check_conversion(original, surveyed, standard, read_drawing(text)) catch e { return "{e}" }
   none
 }
