@@ -3,9 +3,16 @@
 import unicode { name_key }
 import ./appearance { Appearance, appearance_of }
 import ./drawing { Drawing, Object, layer_zero }
+import ./guarantees {
+  assigned_layer, has_only_client_layers, is_faithful, is_name_for, is_numbered, is_same_kind,
+  look_alike,
+}
 import ./layer_plan { Group, group_of }
+import ./placed { Address, paper, placed_at, printed }
 import ./standard { Standard }
 import ./survey { Survey }
+
+part proofs/audit
 
 pub type Difference =
   | sheets
@@ -30,12 +37,24 @@ type Audit {
 }
 
 pub fn check_conversion(original: Drawing, survey: Survey, standard: Standard, converted: Drawing) {
+  proved require survey.describes(original, standard.rules)
+  claim if succeeds { is_faithful(original, standard, converted) }
+
   if original.sheets != converted.sheets { fail Difference.sheets }
 
   var audit = Audit { survey, standard, converted }, done = 0
   top_level = appearance.top_level(converted.sheets.size)
   audit.compare(original.objects, survey.top_level, converted.objects, top_level)
   while done < audit.inserts.size {
+    invariant audit.is_about(survey, standard, converted) and 0 <= done <= audit.inserts.size
+    invariant audit.has_compared_all(
+      original.objects,
+      survey.top_level,
+      converted.objects,
+      paper(converted),
+    )
+    invariant every at in 0..done { audit.has_entered(audit.inserts.key_at(at), original) }
+
     pair = copy audit.inserts.key_at(done)
     audit.compare(
       original.symbols[pair.symbol],
@@ -47,6 +66,7 @@ pub fn check_conversion(original: Drawing, survey: Survey, standard: Standard, c
   }
 
   check_layers(converted, audit.group_by_layer, standard)
+  proof audit_is_complete(audit, original)
 }
 
 fn Audit.compare(
@@ -56,9 +76,20 @@ fn Audit.compare(
   new_objects: [Object],
   new_outer: Appearance,
 ) {
+  claim @extends(old self)
+  claim if succeeds {
+    @has_compared_all(objects, placements, new_objects, new_outer)
+  }
+
   if objects.size != new_objects.size { fail Difference.object_count }
 
   for index, object in objects {
+    invariant @extends(old self)
+    invariant every at in 0..index {
+      placements.get(at) is some(placement)
+        and @has_compared(objects[at], placement, new_objects[at], new_outer)
+    }
+
     @compare_object(object, placements[index], new_objects[index], new_outer)
   }
 }
@@ -70,6 +101,9 @@ fn Audit.compare_object(
   new_object: Object,
   new_outer: Appearance,
 ) {
+  claim @extends(old self)
+  claim if succeeds { @has_compared(object, placement, new_object, new_outer) }
+
   id = object.id
   if new_object.id != id or new_object.geometry != object.geometry { fail Difference.object(id) }
 
@@ -93,8 +127,21 @@ fn Audit.compare_object(
 }
 
 fn check_layers(converted: Drawing, group_by_layer: Map<Text, Group>, standard: Standard) {
+  claim if succeeds {
+    every name, group in group_by_layer { is_name_for(name, group.base, standard) }
+  }
+
+  claim if succeeds { has_only_client_layers(converted, standard) }
+
   declared = Set.of(standard.styles.keys().map(name => name_key(name)))
   for name, group in group_by_layer {
+    invariant every seen, its in group_by_layer {
+      _rest.has(seen)
+        or (is_name_for(seen, its.base, standard)
+          and converted.layers.get(seen) is some(layer)
+          and standard.styles.get(its.base) == layer.style)
+    }
+
     is_variant =
       has_permitted_suffix(name, group.base, standard) and not declared.has(name_key(name))
     if name != group.base and not is_variant { fail Difference.wrong_layer(name) }
@@ -109,6 +156,10 @@ fn check_layers(converted: Drawing, group_by_layer: Map<Text, Group>, standard: 
 }
 
 fn has_permitted_suffix(name: Text, base: Text, standard: Standard) -> Bool {
+  claim result
+    == ((any permitted in standard.suffixes { name == base + permitted })
+      or (base == standard.review_layer and is_numbered(name, base)))
+
   suffix = name.strip_prefix(base) else return false
   is_number =
     suffix.size > 1 and suffix[0] == '-' and suffix.bytes[1..].all(byte => byte.is_digit())

@@ -1,10 +1,12 @@
 // Chooses the layers to deliver. Objects that belong on one of the client's layers are merged onto
 // it if they're hidden on the same sheets, and are otherwise split over its suffixes.
 import unicode { name_key }
-import ./drawing { HiddenOn, Layer, layer_zero }
+import ./drawing { Drawing, HiddenOn, Layer, layer_zero }
+import ./guarantees { agreed_rule, assigned_layer }
+import ./placed { Address, placed_at }
 import ./standard { Standard }
 import ./style { default_style }
-import ./survey { Placement }
+import ./survey { Placement, Survey }
 
 // The objects that will share a layer. `base` is that layer's name before any suffix.
 pub data Group { base: Text, hidden_on: HiddenOn }
@@ -25,6 +27,21 @@ pub fn group_of(placement: Placement, standard: Standard) -> Group {
   }
 
   Group { base, hidden_on: placement.appearance.hidden_on }
+}
+
+pub proof fn group_is_assigned(
+  original: Drawing,
+  survey: Survey,
+  standard: Standard,
+  address: Address,
+) {
+  require survey.describes(original, standard.rules)
+  claim if placed_at(original, address) is some(object) {
+    survey.number_at(address) is some(number)
+      and survey.placements.get(number) is some(placement)
+      and (placement.verdict is :mapped(_)) == (agreed_rule(object, standard.rules) is not none)
+      and group_of(placement, standard).base == assigned_layer(original, address, standard)
+  }
 }
 
 // Returns the groups in the order in which they choose names, so that the plain name goes to the

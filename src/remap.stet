@@ -4,6 +4,7 @@ import ./conversion
 import ./drawing { Drawing }
 import ./drawing_reader { read_drawing }
 import ./drawing_writer { write_drawing }
+import ./guarantees { is_faithful }
 import ./layer_plan { TooFewSuffixes }
 import ./report
 import ./standard { Standard }
@@ -14,9 +15,7 @@ pub data Delivery { text: Text, report: Text, needs_review: Bool }
 pub data SuffixShortage { explanation: Text }
 
 pub fn remap(original: Drawing, standard: Standard) -> Delivery {
-  claim if succeeds {
-    audit_text(original, survey_drawing(original, standard.rules), standard, result.text) is none
-  }
+  claim if succeeds { is_faithful(original, standard, read_drawing(result.text)) }
 
   surveyed = survey_drawing(original, standard.rules)
   delivery = prepare(original, surveyed, standard)
@@ -43,6 +42,9 @@ fn prepare(original: Drawing, surveyed: Survey, standard: Standard) -> Delivery 
 
 // The text is read back, so that the audit covers the writer too.
 fn audit_text(original: Drawing, surveyed: Survey, standard: Standard, text: Str) -> Text? {
+  proved require surveyed.describes(original, standard.rules)
+  claim if result is none { is_faithful(original, standard, read_drawing(text)) }
+
   audit.check_conversion(original, surveyed, standard, read_drawing(text)) catch e { return "{e}" }
   none
 }
