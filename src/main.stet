@@ -2,9 +2,11 @@
 import cli
 import io
 import system
+import ./drawing { Drawing }
 import ./drawing_reader { read_drawing }
+import ./guarantees { is_faithful }
 import ./remap { SuffixShortage }
-import ./standard { read_standard }
+import ./standard { Standard, read_standard }
 import ./syntax { InputError }
 
 // Remaps a drawing's layers onto a client's standard, so that every sheet still prints the same,
@@ -21,6 +23,26 @@ Options is cli.Cli {
 
 type Failure = bad_input(Text) | too_few_suffixes(Text) | write_failed(Text)
 
+// The only change to any file is one atomic save, of --out, which is neither of the inputs.
+claim never uses files except [files.read, io.save]
+
+claim before io.save(path, _, is_durable) {
+  is_durable and not io.save called and any cli.read<Options>(_, _, _, _, _) returned options {
+    path == options.out.path()
+      and is_another_file(options.drawing, options.out)
+      and is_another_file(options.standard, options.out)
+  }
+}
+
+// What's saved keeps rules 1 to 6, for the drawing and the standard that were loaded.
+claim before io.save(_, saved, _) {
+  last load<Drawing> returned original
+    and last load<Standard> returned standard
+    and last remap.remap returned delivery
+    and saved == delivery.text.bytes
+    and is_faithful(original, standard, read_drawing(delivery.text))
+}
+
 fn load<T: Owned>(file: cli.File, parse: fn(Str) -> T fails InputError) -> T {
   text = io.read_text(file.path()) catch e { fail Failure.bad_input("{e}") }
   parse(text) catch e {
@@ -28,8 +50,12 @@ fn load<T: Owned>(file: cli.File, parse: fn(Str) -> T fails InputError) -> T {
   }
 }
 
+spec fn is_another_file(input: cli.File, out: cli.File) -> Bool {
+  io.is_same_file(first: input.path(), second: out.path()) returned false
+}
+
 fn refuse_to_overwrite(input: cli.File, out: cli.File) {
-  claim if succeeds { io.is_same_file returned false }
+  claim if succeeds { is_another_file(input, out) }
 
   is_same = io.is_same_file(input.path(), out.path()) catch e { fail Failure.write_failed("{e}") }
   if is_same {
@@ -39,8 +65,16 @@ fn refuse_to_overwrite(input: cli.File, out: cli.File) {
 
 // Returns whether any object needs review.
 fn run(options: Options) -> Bool {
-  claim before io.save(_, saved, _) {
-    last remap.remap returned audited and saved == audited.text.bytes
+  claim if succeeds {
+    last load<Drawing> returned original
+      and last load<Standard> returned standard
+      and result == guarantees.needs_review(original, standard.rules)
+  }
+
+  claim if succeeds {
+    io.save returned _
+      and last remap.remap returned delivery
+      and io.printed() == delivery.report.bytes
   }
 
   standard = load(options.standard, read_standard)
@@ -64,6 +98,10 @@ fn report_error(exit_code: u8, message: Str) -> u8 {
 }
 
 fn main() -> u8 {
+  claim (result == 1) == run returned true
+  claim if run called { (result == 0) == run returned false }
+  claim if result is 2 | 3 { io.save never called }
+
   options = cli.read<Options>("relayer") catch e { return cli.report(e) }
   needs_review = run(options) catch failure {
     return match failure {

@@ -4,8 +4,9 @@ import ./conversion
 import ./drawing { Drawing }
 import ./drawing_reader { read_drawing }
 import ./drawing_writer { write_drawing }
-import ./guarantees { is_faithful }
+import ./guarantees { is_faithful, needs_review }
 import ./layer_plan { TooFewSuffixes }
+import ./placed { Address, placed_at }
 import ./report
 import ./standard { Standard }
 import ./survey { Survey, survey_drawing }
@@ -16,6 +17,9 @@ pub data SuffixShortage { explanation: Text }
 
 pub fn remap(original: Drawing, standard: Standard) -> Delivery {
   claim if succeeds { is_faithful(original, standard, read_drawing(result.text)) }
+  claim if succeeds {
+    result.needs_review == needs_review(original, standard.rules)
+  }
 
   surveyed = survey_drawing(original, standard.rules)
   delivery = prepare(original, surveyed, standard)
@@ -27,6 +31,12 @@ pub fn remap(original: Drawing, standard: Standard) -> Delivery {
 }
 
 fn prepare(original: Drawing, surveyed: Survey, standard: Standard) -> Delivery {
+  proved require surveyed.describes(original, standard.rules), surveyed.has_no_strays()
+  claim if succeeds {
+    result.needs_review == needs_review(original, standard.rules)
+  }
+
+  proof review_shows_in_survey(original, surveyed, standard)
   converted = conversion.convert(original, surveyed, standard) catch TooFewSuffixes { unnamed } {
     fail SuffixShortage {
       explanation: report.explain_shortage(unnamed, original, surveyed, standard),
@@ -37,6 +47,22 @@ fn prepare(original: Drawing, surveyed: Survey, standard: Standard) -> Delivery 
     text: write_drawing(converted.drawing),
     report: report.write_report(original, surveyed, converted),
     needs_review: surveyed.placements.any(placement => placement.verdict is not :mapped(_)),
+  }
+}
+
+proof fn review_shows_in_survey(original: Drawing, surveyed: Survey, standard: Standard) {
+  require surveyed.describes(original, standard.rules), surveyed.has_no_strays()
+  claim needs_review(original, standard.rules)
+    == any placement in surveyed.placements { placement.verdict is not :mapped(_) }
+
+  prove every address: Address {
+    if placed_at(original, address) is some(object)
+        and surveyed.number_at(address) is some(number) {
+      (surveyed.placements[number].verdict is :mapped(_))
+        == (guarantees.agreed_rule(object, standard.rules) is not none)
+    }
+  } by {
+    layer_plan.group_is_assigned(original, surveyed, standard, address)
   }
 }
 

@@ -46,13 +46,16 @@ pub spec fn Survey.describes(self, drawing: Drawing, rules: [Rule]) -> Bool {
   }
 }
 
+// Each placement stands for some object, so an unused symbol never calls for a review.
+pub spec fn Survey.has_no_strays(self) -> Bool {
+  every number in 0..@placements.size {
+    any address: Address { @number_at(address) == number }
+  }
+}
+
 pub fn survey_drawing(drawing: Drawing, rules: [Rule]) -> Survey {
   claim result.describes(drawing, rules)
-
-  // Each placement stands for some object, so an unused symbol never calls for a review.
-  claim every number in 0..result.placements.size {
-    any address: Address { result.number_at(address) == number }
-  }
+  claim result.has_no_strays()
 
   var surveyor = Surveyor { drawing }
   for name, _ in drawing.symbols {
