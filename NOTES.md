@@ -34,6 +34,7 @@ SPEC.md is a brief, so these were decided without the owner.
   One that came from its layer becomes `byblock` or a value if the new layer's differs.
 - An override is marked `added` if the conversion made it, `kept` if the object had it, and
   `inherited` if the object was already `byblock`.
+- In the report's lists of objects, an id or a symbol that has a slash is quoted, as in `"P1/2"/7`.
 - A symbol is copied when no version so far can serve an insert, which may not give the fewest
   copies. Copies are named PORTA_2, PORTA_3 and so on, skipping names in use.
 - Colors and line types are compared as names, so `1` isn't `red`. They're written in lower case.

@@ -7,7 +7,7 @@ import ./layer_plan { Group, group_of }
 import ./standard { Standard }
 import ./style { Property }
 import ./survey { Survey }
-import ./syntax { quote }
+import ./syntax { in_quotes, quote }
 
 type Row = List<Text>
 
@@ -31,7 +31,12 @@ pub fn write_report(original: Drawing, survey: Survey, conversion: Conversion) -
     :insert(symbol) = placement.content else continue
     :insert(version) = conversion.outcomes[number].content else panic("an insert stays an insert")
     rewritten = conversion.drawing.symbols[version]
-    report.note_objects("{quote(version)}/", original.symbols[symbol], rewritten, placement.members)
+    report.note_objects(
+      "{label_part(version)}/",
+      original.symbols[symbol],
+      rewritten,
+      placement.members,
+    )
   }
 
   unused: List<Row> = conversion.versions.filter_map((symbol, versions) => {
@@ -103,7 +108,7 @@ fn Report.note_objects(
     overrides = @describe_overrides(object, rewritten[index], outcome.appearance)
     if placement.verdict is :mapped(_) and overrides.is_empty() { continue }
 
-    label = prefix + quote(object.id)
+    label = prefix + label_part(object.id)
     move = "{quote(placement.appearance.layer)} -> {quote(outcome.appearance.layer)}"
     if not overrides.is_empty() {
       @overrides.get_or_insert("{move}: {overrides.join(", ")}", Set()).add(label)
@@ -122,6 +127,12 @@ fn Report.note_objects(
       }
     }
   }
+}
+
+// A slash joins a symbol to an id, so one inside either is quoted. Otherwise two objects could get
+// the same label, and only one would be listed.
+fn label_part(name: Str) -> Text {
+  if name.has('/') { in_quotes(name) } else { quote(name) }
 }
 
 fn describe_content(content: Content) -> Text {

@@ -95,6 +95,22 @@ test "a shortage of suffixes is explained for each layer" {
     """
 }
 
+test "an id or a symbol with a slash isn't mistaken for another object" {
+  text = """
+    symbol S
+      object 1 spline layer=0 :
+      object T/1 spline layer=0 :
+    end
+    symbol S/T
+      object 1 spline layer=0 :
+    end
+    object S/1 spline layer=0 :
+    insert 1 S layer=0 :
+    insert 2 S/T layer=0 :
+    """
+  expect report_of(text, "").lines().has(`    "S/1" S/1 S/"T/1" "S/T"/1`)
+}
+
 test "a long list of objects is wrapped, and none is dropped" {
   labels = List.filled_by(100, number => "Door/{number}")
   text = findings_section("Title", Map.of_pairs([("finding", Set.of(labels))]))

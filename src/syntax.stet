@@ -95,8 +95,10 @@ fn read_quoted(edit input: scan.Scanner) -> Text? {
 // Writes a word so that it's read back the same.
 pub fn quote(word: Str) -> Text {
   if word.find_in(separators) is none and not word.starts_with("#") { return word }
-  "\"" + word.replace("\"", "\"\"") + "\""
+  in_quotes(word)
 }
+
+pub fn in_quotes(word: Str) -> Text { "\"" + word.replace("\"", "\"\"") + "\"" }
 
 pub fn Statement.error(self, message: Str) -> InputError { InputError { line: @line, message } }
 
