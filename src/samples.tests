@@ -1,0 +1,193 @@
+// Generated drawings and standards. Their names need quotes, have accents, and collide with the
+// names that the program would give to suffixed layers and to copies of symbols.
+import random
+import ./model { Flat, Item, Model, Sheet, defaults }
+import ./typist { Typist }
+
+table SampleLayer | text: Str         | style: [Str; 3] {
+  zero            | "0"               | ["green", "continuous", "default"]
+  red             | "Térreo"          | ["red", "continuous", "default"]
+  thin            | `#Tubo 1/2", a=*` | ["red", "continuous", "0.10"]
+  blue            | "Anotação-1"      | ["blue", "traço ponto", "default"]
+}
+
+table SampleSettings | values: [Str; 3] {
+  by_layer           | ["bylayer", "bylayer", "bylayer"]
+  by_block           | ["byblock", "byblock", "byblock"]
+  red                | ["red", "byblock", "bylayer"]
+  blue               | ["blue", "bylayer", "0.10"]
+  dashed             | ["bylayer", "traço ponto", "byblock"]
+}
+
+// From the innermost. The second has the name of the first one's copy, and so has the last, which
+// is never placed, of the third one's.
+const symbols: List<Text> = ["Maçaneta", "MAÇANETA_2", `Porta 3/4"`, `porta 3/4"_2`]
+const ids: List<Text> = ["a", "A", `#1: "é"`, "Maçaneta/a", "end"]
+const sheets: List<Text> = ["Demolição", "Escala 1:50", "Térreo"]
+
+pub const wall = `Parede "nova"`
+pub const note = "Anotação"
+pub const lining = `PAREDE "NOVA"-ç`
+pub const review = "Revisão"
+
+// In the order in which they choose names. `lining` spells `wall` with a suffix, and so does
+// "REVISÃO-3" the review layer with a number.
+pub const client_layers: List<(Text, List<Text>)> = [
+  (wall, ["red", "continuous", "default"]),
+  (note, ["blue", "continuous", "0.10"]),
+  (lining, ["red", "traço ponto", "default"]),
+  ("REVISÃO-3", defaults),
+  (review, defaults),
+]
+
+// Three sheets make at most eight groups, and these are enough for that even after collisions.
+pub const all_suffixes: List<Text> = [
+  "-Ç", "-ç-1", "-1", "-é", "-É", " a:b", "-5", "-X", "-Y", "-Z",
+]
+
+// Each condition is a key with its operator, and then its patterns, separated by bars.
+table SampleRule | conditions: Str                        | target: Str {
+  ground_floor   | "layer=|t?rr*"                         | wall
+  not_text       | "layer!=|0 & kind!=|text"              | wall
+  is_text        | "kind=|text"                           | note
+  blue_color     | "color=|blue"                          | note
+  in_middle      | "symbol=|maçaneta_?"                   | note
+  outside        | `symbol!=|maçaneta_2|porta*"`          | wall
+  starred        | `layer=|térr|*\*`                      | lining
+  thin_insert    | "weight=|0.10 & kind=|insert"          | lining
+  dashed_handle  | "linetype=|traço * & symbol=|maçaneta" | note
+  not_red        | "color!=|red|blue"                     | lining
+}
+
+// What each rule means, with no patterns.
+fn SampleRule.matches(self, flat: Flat) -> Bool {
+  is_text = not flat.item.is_insert and flat.item.name == "Text"
+  within = (flat.around + [flat.item]).filter(item => item.is_insert).map(item => item.name)
+  match self {
+    :ground_floor => flat.layer == SampleLayer.red.text
+    :not_text => flat.layer != "0" and not is_text
+    :is_text => is_text
+    :blue_color => flat.style[0] == "blue"
+    :in_middle => within.has(symbols[1])
+    :outside => not within.has(symbols[1]) and not within.has(symbols[2])
+    :starred => flat.layer == SampleLayer.thin.text
+    :thin_insert => flat.style[2] == "0.10" and flat.item.is_insert
+    :dashed_handle => flat.style[1] == "traço ponto" and within.has(symbols[0])
+    :not_red => flat.style[0] is not "red" | "blue"
+  }
+}
+
+type SampleContent = line | text | insert_next | insert_innermost
+data SampleObject { content: SampleContent, layer: SampleLayer, settings: SampleSettings }
+type SampleObjects = List<SampleObject> where it.size <= 5
+
+// Levels 0 to 2 are symbols, and level 3 is the drawing itself.
+pub type Sample {
+  levels: [SampleObjects; 4],
+  sheets: [List<SampleLayer>; 3],
+  rules: List<SampleRule>,
+  declares_layer_zero: Bool,
+  pub spelling: u64,
+}
+
+// A generated Sample tends to be sparse, or to have so many rules that they all conflict. This one
+// has full symbols, sheets that differ and few rules, so its layers are split many ways.
+pub fn busy_sample(seed: u64) -> Sample {
+  var rng = random.new(seed)
+  hidden = rng.sample(SampleLayer.all, 3)
+  var sample = Sample {
+    levels: [[], [], [], []],
+    sheets: [[hidden[0]], [hidden[1]], [hidden[2]]],
+    rules: rng.sample(SampleRule.all, 1 + Int(seed % 3)),
+    declares_layer_zero: rng.chance(0.5),
+    spelling: seed,
+  }
+
+  for level in 0..4 {
+    sample.levels[level] = List.filled_by(5, _ => SampleObject {
+      content: pick(edit rng, SampleContent.all),
+      layer: pick(edit rng, SampleLayer.all),
+      settings: pick(edit rng, SampleSettings.all),
+    })
+  }
+
+  sample
+}
+
+pub fn pick<T: Copy>(edit rng: random.Rng, items: [T]) -> T { items[rng.below(items.size)] }
+
+pub fn Sample.model(self) -> Model {
+  var model = Model { items: @items_at(3) }
+  for layer in SampleLayer.all {
+    model.layers[layer.text] = layer.style.map(value => Text(value))
+  }
+
+  if not @declares_layer_zero { model.layers["0"] = defaults }
+  for level, name in symbols { model.symbols[name] = @items_at(level) }
+  for at, hidden in @sheets {
+    model.sheets.push(Sheet { name: sheets[at], hides: hidden.map(layer => layer.text) })
+  }
+
+  model
+}
+
+fn Sample.items_at(self, level: Int) -> List<Item> {
+  List.filled_by(@levels[level].size, index => {
+    object = @levels[level][index]
+    name: Text = match object.content {
+      :insert_next if level > 0 => symbols[level - 1]
+      :insert_innermost if level > 0 => symbols[0]
+      :text => "Text"
+      else => "linha reta"
+    }
+
+    Item {
+      id: ids[index],
+      is_insert: symbols.has(name),
+      name,
+      layer: object.layer.text,
+      settings: object.settings.values.map(value => Text(value)),
+      geometry: if index == level { "" } else { " {index},{level} \"É # layer=0 :\t" },
+    }
+  })
+}
+
+pub fn Sample.drawing_text(self) -> Text {
+  var typist = Typist(@spelling)
+  typist.drawing(@model())
+}
+
+// The rules come first, so each one's line is its position.
+pub fn Sample.standard_text(self, suffixes: [Text]) -> Text {
+  var typist = Typist(@spelling), text = ""
+  for rule in @rules {
+    text += "rule"
+    for condition in rule.conditions.split_text(" & ") {
+      parts: List<Text> = condition.split('|').map(each => each)
+      text += " " + parts[0] + typist.list(parts[1..])
+    }
+
+    text += " -> {typist.respelled(rule.target)}\n"
+  }
+
+  for (name, style) in client_layers {
+    text += typist.layer(if name == review { "review" } else { "layer" }, name, style) + "\n"
+  }
+
+  text + "suffixes " + suffixes.map(suffix => typist.exact(suffix)).join(" ")
+}
+
+// Returns the target and the line of each rule that matches.
+pub fn Sample.matching_rules(self, flat: Flat) -> List<(Text, Int)> {
+  var matching = List<(Text, Int)>()
+  for at, rule in @rules {
+    if rule.matches(flat) { matching.push((rule.target, at + 1)) }
+  }
+
+  matching
+}
+
+pub fn Sample.assigned_layer(self, flat: Flat) -> Text {
+  targets = Set.of(@matching_rules(flat).map(((target, _)) => target)).keys()
+  if targets.size == 1 { targets[0] } else { review }
+}
