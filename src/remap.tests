@@ -1,5 +1,6 @@
 // Compares `remap` with the slow model on generated drawings, from text to text.
 import ./model { Flat, Model, capitals, read_model }
+import ./report_model { check_report, label_of }
 import ./samples { Sample, all_suffixes, busy_sample, client_layers, review }
 import ./standard { read_standard }
 
@@ -68,34 +69,20 @@ fn check_layers(sample: Sample, names: Map<Text, List<Text>>, converted: Model) 
   expect converted.layers == layers
 }
 
-fn is_listed(report_text: Str, title: Str, flat: Flat) -> Bool {
-  parts = flat.around.last_items(1).map(insert => insert.name) + [flat.item.id]
-  label = parts.map(each => model.quoted(each, each.has('/'))).join("/")
-  section = report_text.split_text("\n\n").first_where(part => part.starts_with(title)) else ""
-  var is_about_layer = false
-  for line in section.lines() {
-    if not line.starts_with("    ") {
-      is_about_layer = line.contains("-> {model.quoted(flat.layer)}:")
-    } else if is_about_layer and model.split_outside_quotes(line, ' ').has(label) {
-      return true
+// A line loses `bylayer` only if, in some place, its new layer's style would be wrong.
+fn check_overrides_are_needed(before: [Flat], converted: Model) {
+  var added = Set<(Text, Int)>(), needed = Set<(Text, Int)>()
+  for index, now in converted.flatten() {
+    for property, setting in before[index].item.settings {
+      if setting != "bylayer" { continue }
+      if now.item.settings[property] != "bylayer" { added.add((label_of(now), property)) }
+      if now.style[property] != converted.layers[now.layer][property] {
+        needed.add((label_of(now), property))
+      }
     }
   }
 
-  false
-}
-
-fn check_report(sample: Sample, converted: Model, report_text: Str) {
-  after = converted.flatten()
-  for index, was in sample.model().flatten() {
-    now = after[index]
-    if now.style != converted.layers[now.layer] {
-      expect is_listed(report_text, "Style overrides", now)
-    }
-
-    if sample.assigned_layer(was) != review { continue }
-    title = if sample.matching_rules(was).is_empty() { "Unclassified" } else { "Conflicting" }
-    expect is_listed(report_text, title, now)
-  }
+  expect added == needed
 }
 
 fn check_delivery(sample: Sample, names: Map<Text, List<Text>>, delivery: Delivery) {
@@ -105,6 +92,7 @@ fn check_delivery(sample: Sample, names: Map<Text, List<Text>>, delivery: Delive
   expect converted.sheets.map(sheet => sheet.name) == original.sheets.map(sheet => sheet.name)
   check_objects(before, converted.flatten())
   check_layers(sample, names, converted)
+  check_overrides_are_needed(before, converted)
   check_report(sample, converted, delivery.report)
   expect delivery.needs_review == before.any(flat => sample.assigned_layer(flat) == review)
 }
