@@ -1,6 +1,11 @@
+import random
 import ./drawing_reader { read_drawing }
+import ./model { Item, Model, capitals, read_model }
+import ./remap { remap }
+import ./samples { Sample, all_suffixes, busy_sample, client_layers, pick, review }
 import ./standard { read_standard }
 import ./survey { survey_drawing }
+import ./typist { Typist }
 
 const original = """
   layer A color=red linetype=dashed weight=0.50
@@ -125,4 +130,84 @@ test "a layer has the client's style, even if its objects override it" {
     "layer WALL-A\nlayer CHECK\nsymbol Inner\n  object 3 arc",
     "layer WALL-A color=red\nlayer CHECK\nsymbol Inner\n  object 3 arc color=white",
   ) fails Difference.layer_style("WALL-A")
+}
+
+type Slip = layer | setting | content | geometry | id | lost | swapped | layer_style | sheet
+
+// Some slips are harmless, such as a setting that gives the same style in another way.
+fn make_slip(edit drawing: Model, slip: Slip, edit rng: random.Rng) {
+  layer = pick(edit rng, drawing.layers.keys())
+  symbol = rng.choice(drawing.symbols.keys())
+  property = rng.below(3)
+  value = pick(edit rng, client_layers).1[property]
+  edit items = if symbol is some(name) and slip is not :content and rng.chance(0.7) {
+    drawing.symbols[name]
+  } else {
+    drawing.items
+  }
+
+  at = rng.below(items.size)
+  match slip {
+    :layer => items[at].layer = layer
+    :setting => items[at].settings[property] = pick(edit rng, [value, "bylayer", "byblock"])
+    :content => items[at] = Item {
+      ..items[at],
+      is_insert: symbol is not none,
+      name: symbol else "Text",
+    }
+    :geometry => items[at].geometry += " "
+    :id => items[at].id += "x"
+    :lost => _ = items.remove(at)
+    :swapped => items.swap(0, at)
+    :layer_style => drawing.layers[layer][property] = value
+    :sheet => {
+      edit hides = drawing.sheets[rng.below(3)].hides
+      if hides.has(layer) { hides.retain(name => name != layer) } else { hides.push(layer) }
+    }
+  }
+}
+
+fn is_acceptable(sample: Sample, converted: Model) -> Bool {
+  before = sample.model().flatten()
+  after = converted.flatten()
+  if after.size != before.size { return false }
+
+  var groups = Map<Text, (Text, List<Text>)>()
+  for index, was in before {
+    now = after[index]
+    group = (sample.assigned_layer(was), was.hidden_on)
+    if not now.looks_like(was) or groups.get_or_insert(now.layer, group) != group { return false }
+  }
+
+  converted.layers.all((name, style) => {
+    (base, _) = groups.get(name) else return name == "0"
+    is_permitted(name, base) and client_layers.has((base, style))
+  })
+}
+
+fn is_permitted(name: Text, base: Text) -> Bool {
+  suffix = name.strip_prefix(base) else return false
+  if client_layers.any(((declared, _)) => capitals(declared) == capitals(name)) {
+    return suffix == ""
+  }
+
+  all_suffixes.has(suffix) or (base == review and suffix.to_int() is some(number) and number < 0)
+}
+
+test "after a slip, the audit passes exactly when the model does" (seed: u64, slip: Slip) {
+  sample = busy_sample(seed)
+  drawing = read_drawing(sample.drawing_text())
+  standard = read_standard(sample.standard_text(all_suffixes))
+  var edited = read_model(remap(drawing, standard).text)
+  var rng = random.new(~seed)
+  var typist = Typist(seed)
+  make_slip(edit edited, slip, edit rng)
+
+  converted = read_drawing(typist.drawing(edited))
+  survey = survey_drawing(drawing, standard.rules)
+  if is_acceptable(sample, edited) {
+    check_conversion(drawing, survey, standard, converted)
+  } else {
+    expect check_conversion(drawing, survey, standard, converted) fails _
+  }
 }

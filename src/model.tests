@@ -33,6 +33,16 @@ pub data Flat {
   style: List<Text>,
 }
 
+pub fn Flat.looks_like(self, other: Flat) -> Bool {
+  @item.id == other.item.id
+    and @around.size == other.around.size
+    and @item.geometry == other.item.geometry
+    and @item.is_insert == other.item.is_insert
+    and (@item.is_insert or @item.name == other.item.name)
+    and @hidden_on == other.hidden_on
+    and @style == other.style
+}
+
 pub fn range_of(count: Int) -> List<Int> { List.filled_by(count, n => n) }
 
 pub fn Model.flatten(self) -> List<Flat> { @flatten_inside([], @items) }

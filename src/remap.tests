@@ -1,5 +1,6 @@
 // Compares `remap` with the slow model on generated drawings, from text to text.
-import ./model { Flat, Model, capitals, read_model }
+import unicode
+import ./model { Flat, Model, capitals, quoted, read_model }
 import ./report_model { check_report, label_of }
 import ./samples { Sample, all_suffixes, busy_sample, client_layers, review }
 import ./standard { read_standard }
@@ -36,12 +37,7 @@ fn check_objects(before: [Flat], after: [Flat]) {
   expect after.size == before.size
   for index, was in before {
     now = after[index]
-    expect now.item.id == was.item.id and now.around.size == was.around.size
-    expect now.item.geometry == was.item.geometry
-    expect now.item.is_insert == was.item.is_insert
-    expect now.item.is_insert or now.item.name == was.item.name
-    expect now.hidden_on == was.hidden_on
-    expect now.style == was.style
+    expect now.looks_like(was)
     for property, setting in was.item.settings {
       expect setting == "bylayer" or now.item.settings[property] == setting
     }
@@ -117,4 +113,34 @@ test "a conversion agrees with the model" (sample: Sample, count: FewSuffixes) {
 test "a busy drawing's conversion agrees with the model" (seed: u64, count: FewSuffixes) {
   check_remap(busy_sample(seed), all_suffixes)
   check_remap(busy_sample(seed), all_suffixes[..count])
+}
+
+// The samples' names are few, so this tries any that the readers accept.
+test "any name and any geometry come through unchanged" (name: Text, geometry: Text) {
+  if name.has('\n') or geometry.has('\n') or geometry.has('\r') { return }  // These end a line.
+
+  word = quoted(name, is_forced: true)
+  standard = read_standard(
+    "layer {word}\nreview {quoted(name + "?", true)}\nrule -> {word}"
+  ) catch _ {
+    expect name.is_blank()
+      or name.chars.any(c => c.is_unsafe_to_print())
+      or unicode.trim(name) == "0"
+    return
+  }
+
+  original = read_drawing("""
+    layer {word}
+    symbol {word}
+    object {word} {word} layer=0 linetype={quoted("-" + name, true)} :{geometry}
+    end
+    insert {word} {word} layer={word} :{geometry}
+    sheet {word} hides={word}
+    """)
+  flats = read_model(remap(original, standard).text).flatten()
+  expect flats.size == 2
+  for flat in flats {
+    expect flat.item.id == name and flat.item.name == name and flat.item.geometry == geometry
+    expect flat.layer == name and flat.hidden_on == [name]
+  }
 }
