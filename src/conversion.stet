@@ -3,9 +3,12 @@ import unicode { name_key }
 import ./appearance { Appearance }
 import ./choices { Choices, Goal }
 import ./drawing { Content, Drawing, Object }
+import ./guarantees { has_only_client_layers, is_name_for }
 import ./layer_plan { group_of }
 import ./standard { Standard }
 import ./survey { Survey }
+
+part proofs/conversion
 
 // What became of a placement.
 pub data Outcome { appearance: Appearance, content: Content }
@@ -18,9 +21,27 @@ pub data Conversion {
 }
 
 pub fn convert(original: Drawing, survey: Survey, standard: Standard) -> Conversion {
+  var conversion = plan_layers(original, survey, standard)
+  conversion.convert_symbols(original, survey)
+
+  outer = appearance.top_level(original.sheets.size)
+  conversion.drawing.objects = List.filled_by(original.objects.size, index => {
+    object = original.objects[index]
+    conversion.choices_for(object, survey.top_level[index], outer).rewrite(object)
+  })
+
+  conversion
+}
+
+// Starts a conversion that has its layers, but no symbols or objects yet.
+fn plan_layers(original: Drawing, survey: Survey, standard: Standard) -> Conversion {
+  claim if succeeds {
+    result.is_planned(survey, standard) and result.drawing.sheets == original.sheets
+  }
+
   names = layer_plan.name_layers(layer_plan.groups_in_order(survey.placements, standard), standard)
   layers = layer_plan.declare_layers(names, standard, original.sheets.size)
-  var conversion = Conversion {
+  Conversion {
     drawing: Drawing { sheets: original.sheets, layers, symbols: Map(), objects: [] },
     outcomes: survey.placements.map(placement => Outcome {
       appearance: Appearance {
@@ -30,31 +51,26 @@ pub fn convert(original: Drawing, survey: Survey, standard: Standard) -> Convers
       content: placement.content,
     }),
   }
+}
 
+// Inner symbols come first, so an insert's version is settled before the insert is written.
+fn Conversion.convert_symbols(edit self, original: Drawing, survey: Survey) {
+  inserts_of = inserts_by_symbol(survey)
+  var symbol_keys = Set.of(original.symbols.keys().map(name => name_key(name)))
+  for name, members in original.symbols {
+    @versions[name] = []
+    inserts = inserts_of.get(name) else continue
+    @add_versions(name, members, @plan_versions(members, inserts, survey), edit symbol_keys)
+  }
+}
+
+fn inserts_by_symbol(survey: Survey) -> Map<Text, List<Int>> {
   var inserts_of = Map<Text, List<Int>>()
   for number, placement in survey.placements {
     if placement.content is :insert(symbol) { inserts_of.get_or_insert(symbol, []).push(number) }
   }
 
-  // Inner symbols come first, so an insert's version is settled before the insert is written.
-  var symbol_keys = Set.of(original.symbols.keys().map(name => name_key(name)))
-  for name, members in original.symbols {
-    conversion.versions[name] = []
-    inserts = inserts_of.get(name) else continue
-    for index, version in conversion.plan_versions(members, inserts, survey) {
-      new_name = if index == 0 { name } else { reserve_name(name, index + 1, edit symbol_keys) }
-      conversion.add_version(new_name, members, version)
-      conversion.versions[name].push(new_name)
-    }
-  }
-
-  outer = appearance.top_level(original.sheets.size)
-  for index, object in original.objects {
-    rewritten = conversion.choices_for(object, survey.top_level[index], outer).rewrite(object)
-    conversion.drawing.objects.push(rewritten)
-  }
-
-  conversion
+  inserts_of
 }
 
 // One definition of a symbol, and the placements of the inserts that it serves.
@@ -95,6 +111,20 @@ fn Conversion.choices_for(self, object: Object, placement: Int, outer: Appearanc
   Outcome { appearance: wanted, content } = @outcomes[placement]
   layer_style = @drawing.layers[wanted.layer].style
   choices.choices_for(object, content, Goal { wanted, layer_style, outer })
+}
+
+fn Conversion.add_versions(
+  edit self,
+  symbol: Text,
+  members: [Object],
+  versions: [Version],
+  edit symbol_keys: Set<Text>,
+) {
+  for index, version in versions {
+    name = if index == 0 { symbol } else { reserve_name(symbol, index + 1, edit symbol_keys) }
+    @add_version(name, members, version)
+    @versions[symbol].push(name)
+  }
 }
 
 fn Conversion.add_version(edit self, name: Text, members: [Object], version: Version) {

@@ -2,7 +2,7 @@
 // it if they're hidden on the same sheets, and are otherwise split over its suffixes.
 import unicode { name_key }
 import ./drawing { Drawing, HiddenOn, Layer, layer_zero }
-import ./guarantees { agreed_rule, assigned_layer }
+import ./guarantees { agreed_rule, assigned_layer, is_name_for, is_numbered }
 import ./placed { Address, placed_at }
 import ./standard { Standard }
 import ./style { default_style }
@@ -57,14 +57,8 @@ pub fn groups_in_order(placements: [Placement], standard: Standard) -> List<Grou
   groups
 }
 
-spec fn is_permitted(name: Text, base: Text, suffixes: [Text]) -> Bool {
-  name == base or any suffix in suffixes { name == base + suffix }
-}
-
 spec fn are_permitted(names: Map<Group, Text>, standard: Standard) -> Bool {
-  every group, name in names {
-    group.base == standard.review_layer or is_permitted(name, group.base, standard.suffixes)
-  }
+  every group, name in names { is_name_for(name, group.base, standard) }
 }
 
 // Groups never share a layer, even in a CAD program that ignores case.
@@ -88,6 +82,7 @@ pub fn name_layers(groups: [Group], standard: Standard) -> Map<Group, Text> {
   var names = Map<Group, Text>(), used = Set<Text>(), unnamed = List<Group>(), review_count = 0
   for group in groups {
     invariant every _, given in names { used.has(name_key(given)) }
+    invariant review_count >= 0 and are_permitted(names, standard)
 
     var name = permitted_name(group.base, standard.suffixes, used, declared)
     if group.base == standard.review_layer {
@@ -112,7 +107,9 @@ pub fn name_layers(groups: [Group], standard: Standard) -> Map<Group, Text> {
 // A suffix is skipped if it would spell another declared layer, which means something else.
 fn permitted_name(base: Text, suffixes: [Text], used: Set<Text>, declared: Set<Text>) -> Text? {
   claim if result is some(name) {
-    is_permitted(name, base, suffixes) and not used.has(name_key(name))
+    not used.has(name_key(name))
+      and (name == base
+        or (not declared.has(name_key(name)) and any suffix in suffixes { name == base + suffix }))
   }
 
   if not used.has(name_key(base)) { return base }
@@ -125,7 +122,8 @@ fn permitted_name(base: Text, suffixes: [Text], used: Set<Text>, declared: Set<T
 }
 
 fn numbered_name(base: Text, first_number: Int, used: Set<Text>, declared: Set<Text>) -> Text {
-  claim not used.has(name_key(result))
+  claim not used.has(name_key(result)) and not declared.has(name_key(result))
+  claim if first_number >= 0 { is_numbered(result, base) }
 
   var number = first_number
   loop {
@@ -146,6 +144,17 @@ pub fn declare_layers(
   standard: Standard,
   sheet_count: Size,
 ) -> Map<Text, Layer> {
+  proved require are_distinct(names)
+  claim every group, name in names {
+    result.get(name) is some(layer)
+      and layer.hidden_on == group.hidden_on
+      and standard.styles.get(group.base) == layer.style
+  }
+
+  claim every name, _ in result {
+    name == "0" or any _, given in names { given == name }
+  }
+
   var layers = Map<Text, Layer>()
   layers[layer_zero] = Layer { style: default_style, hidden_on: List.filled(sheet_count, false) }
   for group, name in names {
