@@ -26,7 +26,16 @@ spec fn all_give_style(settings: [Setting], property: Property, goal: Goal) -> B
   settings.size > 0 and every setting in settings { gives_style(setting, property, goal) }
 }
 
+pub spec fn reaches(line: Object, goal: Goal) -> Bool {
+  opaque
+  gives_layer(line.layer, goal)
+    and gives_style(line.settings.color, :color, goal)
+    and gives_style(line.settings.linetype, :linetype, goal)
+    and gives_style(line.settings.weight, :weight, goal)
+}
+
 pub spec fn Choices.reach(self, goal: Goal) -> Bool {
+  opaque
   @layers.size > 0
     and every layer in @layers { gives_layer(layer, goal) }
     and all_give_style(@settings.color, :color, goal)
@@ -36,6 +45,7 @@ pub spec fn Choices.reach(self, goal: Goal) -> Bool {
 
 // `content` is the object's own, except that an insert may now name a copy of its symbol.
 pub fn choices_for(object: Object, content: Content, goal: Goal) -> Choices {
+  claim result.content == content
   claim if goal.wanted.layer != layer_zero { result.reach(goal) }
 
   layers: List<Text> = if goal.wanted.layer != goal.outer.layer {
@@ -87,6 +97,7 @@ pub fn Choices.overlaps(self, other: Choices) -> Bool {
 }
 
 pub fn Choices.shared_with(self, other: Choices) -> Choices {
+  claim result.content == @content
   claim every goal: Goal {
     if @overlaps(other) and (@reach(goal) or other.reach(goal)) { result.reach(goal) }
   }
@@ -107,7 +118,10 @@ fn common<T: Equal + Copy>(ours: [T], theirs: [T]) -> List<T> {
 }
 
 pub fn Choices.rewrite(self, object: Object) -> Object {
-  claim result.id == object.id and result.geometry == object.geometry
+  claim result.id == object.id and result.geometry == object.geometry and result.content == @content
+  claim every goal: Goal {
+    if @reach(goal) { reaches(result, goal) }
+  }
 
   settings = Properties {
     color: @settings.color[0],

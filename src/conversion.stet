@@ -1,9 +1,10 @@
 // Builds the remapped drawing from a survey of the original.
 import unicode { name_key }
 import ./appearance { Appearance }
-import ./choices { Choices, Goal }
+import ./choices { Choices, Goal, reaches }
 import ./drawing { Content, Drawing, Object }
-import ./guarantees { has_only_client_layers, is_name_for }
+import ./guarantees { assigned_layer, has_only_client_layers, is_faithful, is_name_for, look_alike }
+import ./placed { Address, paper, placed_at, printed }
 import ./layer_plan { group_of }
 import ./standard { Standard }
 import ./survey { Survey }
@@ -21,6 +22,12 @@ pub data Conversion {
 }
 
 pub fn convert(original: Drawing, survey: Survey, standard: Standard) -> Conversion {
+  require original.has_inner_symbols_first()
+  require not standard.styles.has("0") and not standard.styles.has("")
+  proved require survey.describes(original, standard.rules), survey.has_no_strays()
+  claim if succeeds { is_faithful(original, standard, result.drawing) }
+
+  proof members_come_first(original, survey, standard)
   var conversion = plan_layers(original, survey, standard)
   conversion.convert_symbols(original, survey)
 
@@ -30,11 +37,20 @@ pub fn convert(original: Drawing, survey: Survey, standard: Standard) -> Convers
     conversion.choices_for(object, survey.top_level[index], outer).rewrite(object)
   })
 
+  prove conversion.has_written_all(
+    conversion.drawing.objects,
+    original.objects,
+    survey.top_level,
+    paper(original),
+  )
+  proof conversion_is_complete(conversion, original, survey, standard)
   conversion
 }
 
 // Starts a conversion that has its layers, but no symbols or objects yet.
 fn plan_layers(original: Drawing, survey: Survey, standard: Standard) -> Conversion {
+  claim if succeeds { result.has_no_symbols_yet(survey) }
+
   claim if succeeds {
     result.is_planned(survey, standard) and result.drawing.sheets == original.sheets
   }
@@ -55,16 +71,44 @@ fn plan_layers(original: Drawing, survey: Survey, standard: Standard) -> Convers
 
 // Inner symbols come first, so an insert's version is settled before the insert is written.
 fn Conversion.convert_symbols(edit self, original: Drawing, survey: Survey) {
+  proved require has_members_first(survey, original), @has_no_symbols_yet(survey)
+  claim @keeps_plan(old self)
+  claim every number in 0..survey.placements.size { @has_settled(number, original, survey) }
+
   inserts_of = inserts_by_symbol(survey)
-  var symbol_keys = Set.of(original.symbols.keys().map(name => name_key(name)))
-  for name, members in original.symbols {
+  var names = SymbolNames.of(original)
+  for done in 0..original.symbols.size {
+    invariant @keeps_plan(old self)
+    invariant names.cover(original) and names.cover(@drawing)
+    invariant every name, _ in @drawing.symbols {
+      if original.symbols.position(name) is some(at) { at < done }
+    }
+
+    invariant every number, placement in survey.placements {
+      if original.is_before(placement.content, done) { @has_settled(number, original, survey) }
+    }
+
+    name = original.symbols.key_at(done)
+    members = original.symbols[name]
     @versions[name] = []
     inserts = inserts_of.get(name) else continue
-    @add_versions(name, members, @plan_versions(members, inserts, survey), edit symbol_keys)
+    @add_versions(name, members, inserts, survey, edit names)
   }
 }
 
 fn inserts_by_symbol(survey: Survey) -> Map<Text, List<Int>> {
+  claim every symbol, inserts in result {
+    every number in inserts {
+      survey.placements.get(number) is some(placement) and placement.content == :insert(symbol)
+    }
+  }
+
+  claim every number, placement in survey.placements {
+    if placement.content is :insert(symbol) {
+      result.get(symbol) is some(inserts) and inserts.has(number)
+    }
+  }
+
   var inserts_of = Map<Text, List<Int>>()
   for number, placement in survey.placements {
     if placement.content is :insert(symbol) { inserts_of.get_or_insert(symbol, []).push(number) }
@@ -83,18 +127,18 @@ fn Conversion.plan_versions(
   inserts: [Int],
   survey: Survey,
 ) -> List<Version> {
+  claim @are_versions_for(result, members, inserts, survey)
+
   var versions = List<Version>()
-  for insert in inserts {
+  for done, insert in inserts {
+    invariant @are_versions_for(versions, members, inserts[..done], survey)
+
     placed = survey.placements[insert].members
     outer = @outcomes[insert].appearance
     needs =
       List.filled_by(members.size, index => @choices_for(members[index], placed[index], outer))
     if edit versions.first_where(version => version.can_serve(needs)) is some(version) {
-      for index, need in needs {
-        version.members[index] = version.members[index].shared_with(need)
-      }
-
-      version.inserts.push(insert)
+      version.serve(insert, needs)
     } else {
       versions.push(Version { members: needs, inserts: [insert] })
     }
@@ -107,7 +151,20 @@ fn Version.can_serve(self, needs: [Choices]) -> Bool {
   every index, need in needs { @members[index].overlaps(need) }
 }
 
+fn Version.serve(edit self, insert: Int, needs: [Choices]) {
+  proved require needs.size == @members.size and @can_serve(needs)
+  claim @inserts == old @inserts + [insert] and @members.size == needs.size
+  claim every index, shared in @members {
+    narrows(shared, needs[index]) and narrows(shared, (old @members)[index])
+  }
+
+  @members = List.filled_by(needs.size, index => @members[index].shared_with(needs[index]))
+  @inserts.push(insert)
+}
+
 fn Conversion.choices_for(self, object: Object, placement: Int, outer: Appearance) -> Choices {
+  claim @offers(result, placement, outer)
+
   Outcome { appearance: wanted, content } = @outcomes[placement]
   layer_style = @drawing.layers[wanted.layer].style
   choices.choices_for(object, content, Goal { wanted, layer_style, outer })
@@ -117,25 +174,71 @@ fn Conversion.add_versions(
   edit self,
   symbol: Text,
   members: [Object],
-  versions: [Version],
-  edit symbol_keys: Set<Text>,
+  inserts: [Int],
+  survey: Survey,
+  edit names: SymbolNames,
 ) {
+  proved require are_apart(inserts, survey)
+  proved require not @drawing.symbols.has(symbol), names.has(symbol), names.cover(@drawing)
+  claim @only_changes(inserts, old self)
+  claim every insert in inserts { @has_defined(insert, members, survey) }
+  claim names.extend(old names) and names.cover(@drawing)
+  claim every name, _ in @drawing.symbols {
+    name == symbol or (old @drawing.symbols).has(name) or not (old names).has(name)
+  }
+
+  versions = @plan_versions(members, inserts, survey)
   for index, version in versions {
-    name = if index == 0 { symbol } else { reserve_name(symbol, index + 1, edit symbol_keys) }
-    @add_version(name, members, version)
+    invariant @only_changes(inserts, old self)
+    invariant every each in versions { @is_served(each, members, survey) }
+    invariant every at in 0..index {
+      every insert in versions[at].inserts { @has_defined(insert, members, survey) }
+    }
+
+    invariant names.extend(old names) and names.cover(@drawing)
+    invariant every name, _ in @drawing.symbols {
+      (name == symbol and index > 0)
+        or (old @drawing.symbols).has(name)
+        or not (old names).has(name)
+    }
+
+    name = if index == 0 { symbol } else { names.reserve(symbol, index + 1) }
+    @add_version(name, members, version, proof_only(survey))
     @versions[symbol].push(name)
   }
 }
 
-fn Conversion.add_version(edit self, name: Text, members: [Object], version: Version) {
+fn Conversion.add_version(
+  edit self,
+  name: Text,
+  members: [Object],
+  version: Version,
+  survey: ProofOnly<Survey>,
+) {
+  proved require not @drawing.symbols.has(name)
+  proved require @is_served(version, members, survey), are_apart(version.inserts, survey)
+  claim @only_changes(version.inserts, old self)
+  claim every insert in version.inserts { @has_defined(insert, members, survey) }
+  claim every other, _ in @drawing.symbols { other == name or (old @drawing.symbols).has(other) }
+
   @drawing.symbols[name] =
     List.filled_by(members.size, at => version.members[at].rewrite(members[at]))
   for insert in version.inserts { @outcomes[insert].content = :insert(name) }
 }
 
+type SymbolNames { keys: Set<Text> }
+
+fn SymbolNames.of(drawing: Drawing) -> SymbolNames {
+  claim result.cover(drawing)
+
+  SymbolNames { keys: Set.of(drawing.symbols.keys().map(name => name_key(name))) }
+}
+
 // Returns a name for a copy of a symbol that no other symbol has.
-fn reserve_name(symbol: Str, first_number: Int, edit symbol_keys: Set<Text>) -> Text {
+fn SymbolNames.reserve(edit self, symbol: Str, first_number: Int) -> Text {
+  claim not (old self).has(result) and @has(result) and @extend(old self)
+
   var number = first_number
-  while not symbol_keys.add(name_key("{symbol}_{number}")) { number += 1 }
+  while not @keys.add(name_key("{symbol}_{number}")) { number += 1 }
   "{symbol}_{number}"
 }

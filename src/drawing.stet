@@ -25,3 +25,16 @@ pub data Drawing {
   symbols: Map<Text, List<Object>>,  // Each comes after all those that it inserts.
   objects: List<Object>,
 }
+
+// The drawing's own objects count as coming after every symbol.
+pub fn Drawing.has_inner_symbols_first(self) -> Bool {
+  @objects.all(object => @is_before(object.content, @symbols.size))
+    and every at in 0..@symbols.size {
+      @symbols.value_at(at).all(member => @is_before(member.content, at))
+    }
+}
+
+pub fn Drawing.is_before(self, content: Content, position: Int) -> Bool {
+  :insert(symbol) = content else return true
+  @symbols.position(symbol) is some(at) and at < position
+}

@@ -22,3 +22,289 @@ spec fn Conversion.is_planned(self, survey: Survey, standard: Standard) -> Bool 
         }
     }
 }
+
+spec fn Conversion.has_no_symbols_yet(self, survey: Survey) -> Bool {
+  @drawing.symbols.is_empty()
+    and @outcomes.size == survey.placements.size
+    and every number, outcome in @outcomes { outcome.content == survey.placements[number].content }
+}
+
+spec fn Conversion.keeps_plan(self, earlier: Conversion) -> Bool {
+  identical(@drawing.layers, earlier.drawing.layers)
+    and @drawing.sheets == earlier.drawing.sheets
+    and @outcomes.size == earlier.outcomes.size
+    and every number, outcome in @outcomes {
+      outcome.appearance == earlier.outcomes[number].appearance
+    }
+}
+
+// Symbols may be added, and these inserts pointed at them.
+spec fn Conversion.only_changes(self, inserts: [Int], earlier: Conversion) -> Bool {
+  @keeps_plan(earlier)
+    and (every name, lines in earlier.drawing.symbols { @drawing.symbols.get(name) == lines })
+    and every number, outcome in @outcomes {
+      inserts.has(number) or outcome == earlier.outcomes[number]
+    }
+}
+
+// Whichever of the choices is written, the placement gets its outcome.
+spec fn Conversion.offers(self, choices: Choices, placement: Int, outer: Appearance) -> Bool {
+  outcome = @outcomes.get(placement) else return false
+  layer = @drawing.layers.get(outcome.appearance.layer) else return false
+  choices.content == outcome.content
+    and if outcome.appearance.layer != "0" {
+      choices.reach(Goal { wanted: outcome.appearance, layer_style: layer.style, outer })
+    }
+}
+
+spec fn narrows(fewer: Choices, more: Choices) -> Bool {
+  fewer.content == more.content and every goal: Goal {
+    if more.reach(goal) { fewer.reach(goal) }
+  }
+}
+
+spec fn Conversion.is_served(self, version: Version, members: [Object], survey: Survey) -> Bool {
+  version.members.size == members.size and every insert in version.inserts {
+    @outcomes.get(insert) is some(outer)
+      and survey.placements.get(insert) is some(placement)
+      and every index, choices in version.members {
+        placement.members.get(index) is some(member) and @offers(choices, member, outer.appearance)
+      }
+  }
+}
+
+spec fn Conversion.are_versions_for(
+  self,
+  versions: [Version],
+  members: [Object],
+  inserts: [Int],
+  survey: Survey,
+) -> Bool {
+  (every version in versions { @is_served(version, members, survey) })
+    and (every version in versions {
+      every insert in version.inserts { inserts.has(insert) }
+    })
+    and every insert in inserts {
+      any version in versions { version.inserts.has(insert) }
+    }
+}
+
+spec fn Conversion.has_written(
+  self,
+  line: Object,
+  object: Object,
+  placement: Int,
+  outer: Appearance,
+) -> Bool {
+  outcome = @outcomes.get(placement) else return false
+  layer = @drawing.layers.get(outcome.appearance.layer) else return false
+  line.id == object.id
+    and line.geometry == object.geometry
+    and line.content == outcome.content
+    and if outcome.appearance.layer != "0" {
+      reaches(line, Goal { wanted: outcome.appearance, layer_style: layer.style, outer })
+    }
+}
+
+spec fn Conversion.has_written_all(
+  self,
+  lines: [Object],
+  objects: [Object],
+  placements: [Int],
+  outer: Appearance,
+) -> Bool {
+  lines.size == objects.size and every index, line in lines {
+    placements.get(index) is some(placement)
+      and @has_written(line, objects[index], placement, outer)
+  }
+}
+
+// The insert names a symbol whose lines give each of its members their outcome.
+spec fn Conversion.has_defined(self, insert: Int, members: [Object], survey: Survey) -> Bool {
+  @outcomes.get(insert) is some(outcome)
+    and survey.placements.get(insert) is some(placement)
+    and outcome.content is :insert(version)
+    and @drawing.symbols.get(version) is some(lines)
+    and @has_written_all(lines, members, placement.members, outcome.appearance)
+}
+
+spec fn Conversion.has_settled(self, number: Int, original: Drawing, survey: Survey) -> Bool {
+  placement = survey.placements.get(number) else return false
+  match placement.content {
+    :shape(_) => @outcomes.get(number) is some(outcome) and outcome.content == placement.content
+    :insert(symbol) =>
+      original.symbols.get(symbol) is some(members) and @has_defined(number, members, survey)
+  }
+}
+
+spec fn SymbolNames.has(self, name: Text) -> Bool {
+  opaque
+  name_key(name) returns _ and @keys.has(name_key(name))
+}
+
+spec fn SymbolNames.extend(self, earlier: SymbolNames) -> Bool {
+  every name: Text {
+    if earlier.has(name) { @has(name) }
+  }
+}
+
+spec fn SymbolNames.cover(self, drawing: Drawing) -> Bool {
+  every name, _ in drawing.symbols { @has(name) }
+}
+
+// None of these inserts lies directly in another.
+spec fn are_apart(inserts: [Int], survey: Survey) -> Bool {
+  every insert in inserts {
+    survey.placements.get(insert) is some(placement)
+      and every member in placement.members { not inserts.has(member) }
+  }
+}
+
+spec fn has_members_first(survey: Survey, original: Drawing) -> Bool {
+  every number in 0..survey.placements.size { follows_its_members(number, survey, original) }
+}
+
+spec fn follows_its_members(number: Int, survey: Survey, original: Drawing) -> Bool {
+  placement = survey.placements.get(number) else return false
+  :insert(symbol) = placement.content else return true
+  original.symbols.position(symbol) is some(at) and every member in placement.members {
+    survey.placements.get(member) is some(inner) and original.is_before(inner.content, at)
+  }
+}
+
+proof fn members_come_first(original: Drawing, survey: Survey, standard: Standard) {
+  require original.has_inner_symbols_first()
+  require survey.describes(original, standard.rules), survey.has_no_strays()
+  claim has_members_first(survey, original)
+
+  prove every address: Address {
+    if survey.number_at(address) is some(number) { follows_its_members(number, survey, original) }
+  } by {
+    if survey.number_at(address) is some(number)
+        and survey.placements.get(number) is some(placement) {
+      prove every index, member in placement.members {
+        survey.number_at(:inside(address, index)) == member
+          and placed_at(original, :inside(address, index)) is not none
+      }
+    }
+  }
+}
+
+spec fn Conversion.has_finished(
+  self,
+  original: Drawing,
+  survey: Survey,
+  standard: Standard,
+) -> Bool {
+  survey.describes(original, standard.rules)
+    and not standard.styles.has("0")
+    and not standard.styles.has("")
+    and @is_planned(survey, standard)
+    and @drawing.sheets == original.sheets
+    and @has_written_all(@drawing.objects, original.objects, survey.top_level, paper(original))
+    and every number in 0..survey.placements.size { @has_settled(number, original, survey) }
+}
+
+spec fn Conversion.covers(self, original: Drawing, survey: Survey, address: Address) -> Bool {
+  before = placed_at(original, address) else return placed_at(@drawing, address) is none
+  placed_at(@drawing, address) is some(after)
+    and look_alike(before, after)
+    and survey.number_at(address) is some(number)
+    and @outcomes.get(number)
+      == Outcome { appearance: after.appearance, content: after.object.content }
+}
+
+// The new layer is hidden just where the object was, and its insert is hidden nowhere else.
+proof fn line_prints_as_planned(
+  conversion: Conversion,
+  original: Drawing,
+  survey: Survey,
+  standard: Standard,
+  number: Int,
+  object: Object,
+  outer: Appearance,
+  line: Object,
+  new_outer: Appearance,
+) {
+  require conversion.is_planned(survey, standard)
+  require not standard.styles.has("0") and not standard.styles.has("")
+  require survey.placements.get(number) is some(placement)
+    and printed(object, outer, original.layers) == placement.appearance
+  require conversion.has_written(line, object, number, new_outer),
+    new_outer.hidden_on == outer.hidden_on
+  claim printed(line, new_outer, conversion.drawing.layers)
+    == conversion.outcomes[number].appearance
+
+  prove conversion.outcomes[number].appearance.layer != "0"
+}
+
+proof fn address_is_covered(
+  conversion: Conversion,
+  original: Drawing,
+  survey: Survey,
+  standard: Standard,
+  address: Address,
+) {
+  require conversion.has_finished(original, survey, standard)
+  claim conversion.covers(original, survey, address)
+
+  if address is :inside(around, _) {
+    address_is_covered(conversion, original, survey, standard, around)
+  }
+
+  if placed_at(original, address) is some(before) and survey.number_at(address) is some(number) {
+    if address is :top_level(index) {
+      line_prints_as_planned(
+        conversion,
+        original,
+        survey,
+        standard,
+        number,
+        before.object,
+        paper(original),
+        conversion.drawing.objects[index],
+        paper(original),
+      )
+    }
+
+    if address is :inside(around, index)
+        and placed_at(original, around) is some(outer)
+        and placed_at(conversion.drawing, around) is some(new_outer)
+        and new_outer.object.content is :insert(version) {
+      line_prints_as_planned(
+        conversion,
+        original,
+        survey,
+        standard,
+        number,
+        before.object,
+        outer.appearance,
+        conversion.drawing.symbols[version][index],
+        new_outer.appearance,
+      )
+    }
+  }
+}
+
+proof fn conversion_is_complete(
+  conversion: Conversion,
+  original: Drawing,
+  survey: Survey,
+  standard: Standard,
+) {
+  require conversion.has_finished(original, survey, standard)
+  claim is_faithful(original, standard, conversion.drawing)
+
+  prove every address: Address { conversion.covers(original, survey, address) } by {
+    address_is_covered(conversion, original, survey, standard, address)
+  }
+
+  prove every address: Address {
+    if survey.number_at(address) is some(number) {
+      group_of(survey.placements[number], standard).base
+        == assigned_layer(original, address, standard)
+    }
+  } by {
+    layer_plan.group_is_assigned(original, survey, standard, address)
+  }
+}
