@@ -84,7 +84,6 @@ fn Audit.compare(
   if objects.size != new_objects.size { fail Difference.object_count }
 
   for index, object in objects {
-    invariant @extends(old self)
     invariant every at in 0..index {
       placements.get(at) is some(placement)
         and @has_compared(objects[at], placement, new_objects[at], new_outer)

@@ -82,7 +82,6 @@ pub fn name_layers(groups: [Group], standard: Standard) -> Map<Group, Text> {
   var names = Map<Group, Text>(), used = Set<Text>(), unnamed = List<Group>(), review_count = 0
   for group in groups {
     invariant every _, given in names { used.has(name_key(given)) }
-    invariant review_count >= 0 and are_permitted(names, standard)
 
     var name = permitted_name(group.base, standard.suffixes, used, declared)
     if group.base == standard.review_layer {

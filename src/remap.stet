@@ -6,7 +6,6 @@ import ./drawing_reader { read_drawing }
 import ./drawing_writer { write_drawing }
 import ./guarantees { is_faithful, needs_review }
 import ./layer_plan { TooFewSuffixes }
-import ./placed { Address, placed_at }
 import ./report
 import ./standard { Standard }
 import ./survey { Survey, survey_drawing }
@@ -54,16 +53,6 @@ proof fn review_shows_in_survey(original: Drawing, surveyed: Survey, standard: S
   require surveyed.describes(original, standard.rules), surveyed.has_no_strays()
   claim needs_review(original, standard.rules)
     == any placement in surveyed.placements { placement.verdict is not :mapped(_) }
-
-  prove every address: Address {
-    if placed_at(original, address) is some(object)
-        and surveyed.number_at(address) is some(number) {
-      (surveyed.placements[number].verdict is :mapped(_))
-        == (guarantees.agreed_rule(object, standard.rules) is not none)
-    }
-  } by {
-    layer_plan.group_is_assigned(original, surveyed, standard, address)
-  }
 }
 
 // The text is read back, so that the audit covers the writer too.

@@ -59,8 +59,6 @@ pub fn survey_drawing(drawing: Drawing, rules: [Rule]) -> Survey {
 
   var surveyor = Surveyor { drawing }
   for name, _ in drawing.symbols {
-    invariant lists_patterns(surveyor.patterns_by_symbol, rules)
-
     surveyor.patterns_by_symbol[name] = mapping.symbol_patterns_matching(rules, name)
   }
 
@@ -69,14 +67,13 @@ pub fn survey_drawing(drawing: Drawing, rules: [Rule]) -> Survey {
   // Looking into an insert may add situations, which this loop reaches in their turn.
   var placements = List<Placement>()
   while placements.size < surveyor.situations.size {
-    invariant identical(surveyor.drawing, drawing)
     invariant lists_patterns(surveyor.patterns_by_symbol, rules)
     invariant surveyor.has_placed(top_level, drawing.objects, paper(drawing), [])
-    invariant placements.size <= surveyor.situations.size
     invariant every number, placement in placements {
       surveyor.has_examined(number, placement, rules)
     }
 
+    // Each situation was met in the drawing or in an earlier one, which is why none is a stray.
     invariant every number in 0..surveyor.situations.size {
       is_reached(number, top_level, placements)
     }

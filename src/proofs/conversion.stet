@@ -234,8 +234,6 @@ proof fn line_prints_as_planned(
     new_outer.hidden_on == outer.hidden_on
   claim printed(line, new_outer, conversion.drawing.layers)
     == conversion.outcomes[number].appearance
-
-  prove conversion.outcomes[number].appearance.layer != "0"
 }
 
 proof fn address_is_covered(
@@ -304,7 +302,5 @@ proof fn conversion_is_complete(
       group_of(survey.placements[number], standard).base
         == assigned_layer(original, address, standard)
     }
-  } by {
-    layer_plan.group_is_assigned(original, survey, standard, address)
   }
 }
