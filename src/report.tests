@@ -95,6 +95,13 @@ test "a shortage of suffixes is explained for each layer" {
     """
 }
 
+test "a shortage says how many more suffixes are needed" {
+  text = busy_drawing + "\nlayer Roof\nobject 7 line layer=Roof :\nsheet Floor hides=Roof"
+  expect report_of(text, "").starts_with("A needs 2 more suffixes, for 3 groups")
+  expect report_of(text, "-X").starts_with("A needs 1 more suffix, for 3 groups")
+  expect report_of(text, "-X -Y").starts_with("Checked 2 sheets")
+}
+
 test "an id or a symbol with a slash isn't mistaken for another object" {
   text = """
     symbol S
