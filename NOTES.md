@@ -26,7 +26,8 @@ SPEC.md is a brief, so these were decided without the owner.
 ## Other rules
 - A layer's plain name goes to the objects that are on the most sheets. The rest take suffixes in
   the standard's order, so a suffix has no meaning of its own and can change when the sheets do.
-- A suffix is skipped where it would spell another layer that the standard declares.
+- A suffix is skipped where it would spell another layer that the standard declares, or a name
+  that's already given. Layers choose their names in the standard's order, and the review layer last.
 - The review layer is split by sheets too. After the suffixes it takes numbers, as in REVISAR-4.
 - A suffixed layer has the style of the plain one. Only layers that are used are written, and layer 0.
 - An insert is classified like any object, and so is each object inside it, separately.
@@ -38,6 +39,7 @@ SPEC.md is a brief, so these were decided without the owner.
 - A symbol is copied when no version so far can serve an insert, which may not give the fewest
   copies. Copies are named PORTA_2, PORTA_3 and so on, skipping names in use.
 - Colors and line types are compared as names, so `1` isn't `red`. They're written in lower case.
+- Patterns are compared once case is ignored, so `ß` counts as `ss` and takes two `?`.
 - Comments aren't copied, and lines are written with LF.
 - A drawing with no sheets is accepted, and then nothing needs a suffix.
 - A symbol that contains itself, an undeclared name and a repeated name or id are all refused.

@@ -69,22 +69,40 @@ No rule outranks another. An object goes to the review layer if its rules name d
 if it has none.
 
 ## What's proved
-These are proved of single steps, for every input:
-- An object's layer, sheets and style follow from its insert's as described above.
-- An object is assigned to a client's layer exactly when some rule matches it and all that do agree.
-  Otherwise it's assigned to the review layer. Whether a rule matches is only tested.
-- Groups of objects that are on different sheets never get the same layer name, even ignoring case.
-  Apart from review layers, each name is the assigned layer's, plain or with a permitted suffix.
-- A rewritten object keeps its id and geometry. It prints in the same style on the same sheets,
-  provided that its insert and its new layer are as planned.
+The proofs start from the drawing and the standard as they were read, and cover every object at any
+depth of symbols. [src/placed.stet](src/placed.stet) says how an object prints, and
+[src/guarantees.stet](src/guarantees.stet) states the rules in those terms.
 
-**Checked on every run:** that the steps add up. Before anything is saved, the new text is read back
-and compared with the original through every nested symbol: the same objects, geometry, styles and
-sheets, and no layer shared by objects on different sheets. A difference would stop the program.
-It's proved that the text which is saved has passed that check.
+**Proved of the converted drawing,** before it's turned into text:
+- It has the same sheets and objects. Each object keeps its id, kind and geometry, is on the same
+  sheets, and prints in the same color, line type and weight.
+- Each object is on the layer that its rules agree on, or on the review layer if they conflict or
+  none matches. Conditions hold as in the table above.
+- Objects share a layer only if they're on the same sheets and were assigned to the same layer.
+- Apart from layer 0, each layer is one of the standard's and has its style. Its name is plain or
+  has a permitted suffix, or for the review layer a number, and a suffix never makes it spell
+  another of the standard's layers.
 
-**Only tested:** reading the files, that the right objects end up on each layer and in the report,
-that a drawing is refused only when its suffixes run out, and that inputs are never overwritten or
-the output half written. Generated drawings are compared with a slow model that flattens them.
+**Checked on every run:** that the text says the same. Writing it isn't proved, so it's read back and
+audited before it's saved, and a difference would stop the program. It's proved that the audit only
+passes a drawing that keeps all four rules above, and that no other text is saved.
+
+**Proved of the command:**
+- Its only change to any file is one save of `--out`, after it has found that this is neither input.
+- After a run that saves the drawing and prints the report, it exits with 1 if some object has
+  conflicting rules or none, and otherwise with 0. Exit code 1 has no other cause.
+- With exit code 2 or 3, it hasn't tried to save anything.
+
+**Only tested:**
+- That the files are read as described above, and how a pattern is compared with a name. Stet's
+  libraries do the wildcards and ignore the case, and the proofs take their answers as given.
+- The report, including that each object on the review layer is listed.
+- That a drawing is refused only when its suffixes run out, and that a run ends without a crash.
+- That no layer is split and no override added without need, and which names layers and copies get.
+- That a kill, a power cut or a failing disk never leaves half a drawing.
+
+Generated drawings are compared with a slow model that flattens them, and has its own reader and
+writer. Their names have quotes, accents and varied case, and collide with suffixed layers and
+copied symbols. The report has to list just what the model expects.
 
 A drawing of a million objects (73 MB) took about 10 seconds and 1.2 GB of memory.
