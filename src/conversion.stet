@@ -4,8 +4,8 @@ import ./appearance { Appearance }
 import ./choices { Choices, Goal, reaches }
 import ./drawing { Content, Drawing, Object }
 import ./guarantees { assigned_layer, has_only_client_layers, is_faithful, is_name_for, look_alike }
-import ./placed { Address, paper, placed_at, printed }
 import ./layer_plan { group_of }
+import ./placed { Address, paper, placed_at, printed }
 import ./standard { Standard }
 import ./survey { Survey }
 

@@ -1,4 +1,5 @@
-// Rules 1 to 6 of NOTES.md, stated of every object of the flattened drawings.
+// Rules 1 to 6 of NOTES.md, stated of every object of the flattened drawings. They leave out that
+// objects for review are listed, which is about the report.
 import unicode { name_key }
 import ./drawing { Content, Drawing }
 import ./mapping { Rule }

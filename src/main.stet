@@ -98,6 +98,7 @@ fn report_error(exit_code: u8, message: Str) -> u8 {
 }
 
 fn main() -> u8 {
+  claim after cli.read<Options>(_, _, _, _, _) returned _ { run called }
   claim (result == 1) == run returned true
   claim if run called { (result == 0) == run returned false }
   claim if result is 2 | 3 { io.save never called }
