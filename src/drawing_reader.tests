@@ -60,6 +60,10 @@ test "a drawing that can't be trusted is refused" {
   expect refusal("symbol S\ninsert 1 S layer=0 :\nend") == "1: a symbol contains itself: S > S"
 }
 
+test "a value that lacks its quotes is refused, and not cut off at its colon" {
+  expect refusal("object 1 line layer=0 color=RAL:9010 weight=0.5 : 0,0").starts_with("1: ")
+}
+
 test "a damaged drawing is read or refused, and never crashes" (position: u16, new_byte: u8?) {
   var damaged = copy sample.bytes
   at = Int(position) % damaged.size

@@ -43,3 +43,8 @@ test "a standard that can't be followed is refused" {
   expect refusal("rule type=X -> A") == "3: rule doesn't take type="
   expect refusal("rule color=bylayer -> A") == "3: only an object can be bylayer"
 }
+
+test "a suffix that lacks its quotes is refused, and not read as other suffixes" {
+  expect refusal(each(`suffixes -1/2" -3/4"`, `suffixes "-A"B`, "suffixes -A\u{a0}-B"))
+    .starts_with("3: ")
+}
