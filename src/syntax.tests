@@ -38,10 +38,12 @@ test "a key that takes one value refuses anything else" {
 table Piece | text: Str {
   letter    | "ç"
   space     | " "
+  no_break  | "\u{a0}"
   quote     | "\""
   hash      | "#"
   colon     | ":"
   comma     | ","
+  equal     | "="
   unequal   | "!="
 }
 
@@ -50,4 +52,32 @@ test "a quoted word is read back the same" (pieces: List<Piece>) {
   if word.is_blank() { return }
   statement = statements("a {quote(word)} b={quote(word)}")[0]
   expect statement.words == [word] and statement.value("b") == word
+}
+
+// Reads the words and the value as loosely as any statement does, and then gives the geometry.
+fn parts_of(line: Str) -> List<Text> {
+  statement = statements(line)[0]
+  statement.check_form("", statement.words.size, ["b"], allows_geometry: true)
+  var parts = copy statement.words
+  if statement.value("b") is some(value) { parts.push(value) }
+  if statement.geometry is some(geometry) { parts.push(geometry) }
+  parts
+}
+
+// A plain space is left out, since that's how two words are written.
+test "a word without quotes is read whole, or refused if it needs them" (pieces: List<Piece>) {
+  inner = pieces.filter(piece => piece is not :space)
+  word = "x" + inner.map(piece => piece.text).join("") + "x"
+  for line in ["a {word} : 0,0", "a b={word} : 0,0"] {
+    if inner.all(piece => piece is :letter | :hash) {
+      expect parts_of(line) == [word, " 0,0"]
+    } else {
+      expect parts_of(line) fails InputError { .. }
+    }
+  }
+}
+
+test "a colon that can't be inside a word begins the geometry" {
+  expect parts_of(each("a b=c :0,0", `a b="c":0,0`)) == ["c", "0,0"]
+  expect parts_of("a b=c: 0,0") == ["c", " 0,0"] and parts_of("a b=c:") == ["c", ""]
 }
