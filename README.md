@@ -21,9 +21,10 @@ two of the example's objects need review.
 | 4 | The drawing or the report couldn't be written. |
 
 ## The files
-Both inputs are UTF-8, with a statement on each line, in any order. `#` begins a comment. Put a name
-in double quotes if it has a space or any of `= ! , : "`, or begins with `#`, and double a quote
-inside it. Case doesn't matter in names and values, apart from object ids.
+Both inputs are UTF-8, with a statement on each line, in any order. A `#` after a space or at the
+start of a line begins a comment. Put a name or a value in double quotes if it has a space of any
+kind or one of `= ! , : "`, or begins with `#`, and double a quote inside it. Case doesn't matter in
+names and values, apart from object ids.
 
 ### The drawing
 
@@ -37,7 +38,8 @@ inside it. Case doesn't matter in names and values, apart from object ids.
 
 - An `object` has an id and any word as its kind. An `insert` has an id and the symbol that it
   places. Ids are unique within a symbol, and within the drawing. Symbols can insert other symbols.
-- All that follows the colon is geometry, which is copied byte for byte.
+- All that follows the colon is geometry, which is copied byte for byte. Put a space before the
+  colon, since `layer=A:0,0` is refused as a name that lacks its quotes.
 - A layer is `white`, `continuous` and of `default` weight unless it says otherwise. A weight is in
   millimeters, with up to two decimals after a point.
 - An object's `color`, `linetype` and `weight` can each be a value, `bylayer` (the default) or

@@ -61,7 +61,8 @@ fn is_finished(edit input: scan.Scanner) -> Bool {
 }
 
 fn read_word(edit input: scan.Scanner, line: Int) -> Text {
-  word: Text = if input.eat("\"") {
+  is_quoted = input.eat("\"")
+  word: Text = if is_quoted {
     read_quoted(edit input) else fail InputError { line, message: "a quote isn't closed" }
   } else {
     input.eat_until_one_of(separators)
@@ -78,7 +79,23 @@ fn read_word(edit input: scan.Scanner, line: Int) -> Text {
     }
   }
 
+  if is_quoted {
+    if input.peek_byte() is some(next) and not separators.has(next) and next != '#' {
+      fail InputError { line, message: "a quote inside a name or value has to be doubled" }
+    }
+  } else if has_space(word) or runs_on(input.rest) {
+    fail InputError { line, message: "a name or value with a space, quote or colon needs quotes" }
+  }
+
   word
+}
+
+// Text that's pasted from a document may have a no-break space, which looks like two words.
+fn has_space(word: Str) -> Bool { word.chars.any(c => c.is_space()) }
+
+// Says whether the text after a word with no quotes looks like more of it, as in 1/2" or RAL:9010.
+fn runs_on(rest: Str) -> Bool {
+  rest.starts_with("\"") or (rest.starts_with(":") and rest.size > 1 and not blanks.has(rest[1]))
 }
 
 // Reads up to the closing quote. Two quotes in a row stand for one.
@@ -94,8 +111,8 @@ fn read_quoted(edit input: scan.Scanner) -> Text? {
 
 // Writes a word so that it's read back the same.
 pub fn quote(word: Str) -> Text {
-  if word.find_in(separators) is none and not word.starts_with("#") { return word }
-  in_quotes(word)
+  needs_quotes = word.find_in(separators) is not none or has_space(word) or word.starts_with("#")
+  if needs_quotes { in_quotes(word) } else { word }
 }
 
 pub fn in_quotes(word: Str) -> Text { "\"" + word.replace("\"", "\"\"") + "\"" }
