@@ -48,3 +48,7 @@ test "a suffix that lacks its quotes is refused, and not read as other suffixes"
   expect refusal(each(`suffixes -1/2" -3/4"`, `suffixes "-A"B`, "suffixes -A\u{a0}-B"))
     .starts_with("3: ")
 }
+
+test "a weight with a decimal comma isn't read as two weights" {
+  expect refusal("rule weight=0,25 -> A").starts_with("3: a weight's decimals follow a point")
+}
