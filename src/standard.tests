@@ -52,3 +52,18 @@ test "a suffix that lacks its quotes is refused, and not read as other suffixes"
 test "a weight with a decimal comma isn't read as two weights" {
   expect refusal("rule weight=0,25 -> A").starts_with("3: a weight's decimals follow a point")
 }
+
+type Decimals = Int where 0 <= it <= 99
+
+test "wherever a weight stands, it needs a point" (whole: u8, decimals: Decimals) {
+  for line in [
+    "layer B weight=_",
+    "rule weight=_ -> A",
+    "rule weight!=_,_ -> A",
+    "rule weight=default,_,0.5 -> A",
+    "rule weight=1,_,2 color=1,2 -> A",
+  ] {
+    expect refusal(line.replace("_", "{whole}.{decimals}")) == "accepted"
+    expect refusal(line.replace("_", "{whole},{decimals}")).starts_with("3: ")
+  }
+}
