@@ -58,7 +58,7 @@ names and values, apart from object ids.
 
 A rule matches when all its conditions hold. `KEY=A,B` holds if either pattern matches, and
 `KEY!=A,B` if neither does. In a pattern, `*` is any text, `?` is one character, and `\` makes the
-next one literal.
+next one literal. `weight=0,25` is refused, so write `0.25` for one weight, and `1.0,2.0` for two.
 
 | Key | Is compared with |
 |-|-|

@@ -65,6 +65,12 @@ fn read_condition(statement: Statement, attribute: Attribute) -> Condition {
     )
   }
 
+  if subject == :style(:weight) and may_have_decimal_comma(attribute.values) {
+    fail statement.error(
+      "a weight's decimals follow a point: write 0.25 for one, or 1.0,2.0 for two"
+    )
+  }
+
   patterns = attribute.values.map(value => {
     if subject is :style(property) {
       style.read_value(statement, property, value)
@@ -74,4 +80,11 @@ fn read_condition(statement: Statement, attribute: Attribute) -> Condition {
   })
 
   Condition { subject, is_negated: attribute.is_negated, patterns }
+}
+
+// A comma separates values, so 0,25 arrives as two whole numbers in a row.
+fn may_have_decimal_comma(values: [Text]) -> Bool {
+  any at in 1..values.size {
+    values[at - 1].to_int() is not none and values[at].to_int() is not none
+  }
 }
