@@ -77,6 +77,37 @@ test "nothing is written when the suffixes run out" with scenarios {
   })
 }
 
+// WALL-EXT needs both suffixes, and WALL with the first spells WALL-EXT with the second.
+test "a drawing isn't refused if another choice of suffixes would do" with scenarios {
+  with_tool(() => {
+    write_file(
+      "client",
+      """
+        layer WALL
+        layer WALL-EXT
+        review CHECK
+        suffixes -EXT-A -A
+        rule kind=line -> WALL
+        rule kind=arc -> WALL-EXT
+        """,
+    )
+    write_file(
+      "plan",
+      """
+        {plan}
+        layer New
+        object 3 arc layer=0 :
+        object 4 arc layer=New :
+        object 5 arc layer=Old :
+        sheet T hides=New
+        """,
+    )
+    expect run_command(command).exit_code == 0
+    expect read_file("new") is some(text)
+      and text.ends_with("sheet S hides=WALL-A,WALL-EXT-A\nsheet T hides=WALL-EXT-EXT-A\n")
+  })
+}
+
 test "an input is never overwritten" with scenarios {
   with_tool(() => {
     input = each("plan", "client")
