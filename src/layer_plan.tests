@@ -1,3 +1,4 @@
+import random
 import ./drawing_reader { read_drawing }
 import ./standard { read_standard }
 
@@ -43,4 +44,41 @@ test "running out of suffixes is a failure, and never a merge" {
 test "the review layer goes on to numbers" {
   expect planned("layer CHECK-3\nsuffixes -X")
     == ["CHECK-5", "CHECK", "CHECK-4", "CHECK-4", "CHECK-X"]
+}
+
+// By Hall's theorem, this many groups go without in the best plan: the most by which any set of
+// layers has more groups than names between them.
+fn unavoidable_shortage(groups: [Group], standard: Standard) -> Int {
+  var sets: List<List<Text>> = [[]]
+  for base, _ in standard.styles { sets.append(sets.map(bases => bases + [base])) }
+
+  var shortage = 0
+  for bases in sets {
+    suffixed = bases.flat_map(base => standard.suffixes.map(suffix => base + suffix))
+    names = Set.of(bases + suffixed.filter(name => not standard.styles.has(name)))
+    shortage = max(shortage, groups.count(group => bases.has(group.base)) - names.size)
+  }
+
+  shortage
+}
+
+// Every layer and suffix repeats -X, so most suffixed names could go to several layers.
+test "no group goes without a name if some plan would give it one" (seed: u64) {
+  var rng = random.new(seed), text = "review CHECK\n", groups = List<Group>()
+  for repeats in rng.sample([0, 1, 2, 3, 4], rng.between(1, 4)) {
+    base = "A" + "-X".repeat(repeats)
+    text += "layer {base}\n"
+    for sheet in 0..rng.between(1, 4) {
+      groups.push(Group { base, hidden_on: List.filled_by(4, at => at == sheet) })
+    }
+  }
+
+  for repeats in rng.sample([1, 2, 3, 4, 5, 6, 7], rng.between(0, 7)) {
+    text += "suffixes {"-X".repeat(repeats)}\n"
+  }
+
+  standard = read_standard(text)
+  var shortage = 0
+  _ = name_layers(groups, standard) catch TooFewSuffixes { unnamed } { shortage = unnamed.size }
+  expect shortage == unavoidable_shortage(groups, standard)
 }
