@@ -28,6 +28,7 @@ SPEC.md is a brief, so these were decided without the owner.
   the standard's order, so a suffix has no meaning of its own and can change when the sheets do.
 - A suffix is skipped where it would spell another layer that the standard declares, or a name
   that's already given. Layers choose their names in the standard's order, and the review layer last.
+  A layer leaves a name to a later one that would otherwise run short, if it can take another.
 - The review layer is split by sheets too. After the suffixes it takes numbers, as in REVISAR-4.
 - A suffixed layer has the style of the plain one. Only layers that are used are written, and layer 0.
 - An insert is classified like any object, and so is each object inside it, separately.

@@ -79,11 +79,12 @@ pub fn name_layers(groups: [Group], standard: Standard) -> Map<Group, Text> {
   claim if succeeds { are_permitted(result, standard) }
 
   declared = Set.of(standard.styles.keys().map(name => name_key(name)))
+  owners = allot_suffixed_names(groups, standard, declared)
   var names = Map<Group, Text>(), used = Set<Text>(), unnamed = List<Group>(), review_count = 0
   for group in groups {
     invariant every _, given in names { used.has(name_key(given)) }
 
-    var name = permitted_name(group.base, standard.suffixes, used, declared)
+    var name = permitted_name(group.base, standard.suffixes, used, declared, owners)
     if group.base == standard.review_layer {
       review_count += 1
       if name is none {
@@ -103,8 +104,59 @@ pub fn name_layers(groups: [Group], standard: Standard) -> Map<Group, Text> {
   names
 }
 
+// The layer that each suffixed name is kept for, by the name's key.
+type Owners = Map<Text, Text>
+
+// Two layers can spell the same name, as A does with -B-1 and A-B with -1. So the names are shared
+// out first, to leave as few groups without one as can be. The review layer takes what's left.
+fn allot_suffixed_names(groups: [Group], standard: Standard, declared: Set<Text>) -> Owners {
+  var candidates = Map<Text, List<Text>>(), owners: Owners = Map()
+  for group in groups {
+    if group.base == standard.review_layer { continue }
+    if candidates.has(group.base) {
+      var asked = Set<Text>()
+      _ = allot_another(group.base, candidates, edit owners, edit asked)
+    } else {
+      // A layer's first group takes its plain name.
+      keys = standard.suffixes.map(suffix => name_key(group.base + suffix))
+      candidates[group.base] = keys.filter(key => not declared.has(key))
+    }
+  }
+
+  owners
+}
+
+// Gives a layer its first free name, or else one whose owner can get another in its place.
+fn allot_another(
+  base: Text,
+  candidates: Map<Text, List<Text>>,
+  edit owners: Owners,
+  edit asked: Set<Text>,
+) -> Bool {
+  if not asked.add(base) { return false }
+  if candidates[base].first_where(key => not owners.has(key)) is some(free) {
+    owners[free] = base
+    return true
+  }
+
+  for key in candidates[base] {
+    if allot_another(copy owners[key], candidates, edit owners, edit asked) {
+      owners[key] = base
+      return true
+    }
+  }
+
+  false
+}
+
 // A suffix is skipped if it would spell another declared layer, which means something else.
-fn permitted_name(base: Text, suffixes: [Text], used: Set<Text>, declared: Set<Text>) -> Text? {
+fn permitted_name(
+  base: Text,
+  suffixes: [Text],
+  used: Set<Text>,
+  declared: Set<Text>,
+  owners: Owners,
+) -> Text? {
   claim if result is some(name) {
     not used.has(name_key(name))
       and (name == base
@@ -114,6 +166,7 @@ fn permitted_name(base: Text, suffixes: [Text], used: Set<Text>, declared: Set<T
   if not used.has(name_key(base)) { return base }
   for suffix in suffixes {
     name = base + suffix
+    if owners.get(name_key(name)) is some(owner) and owner != base { continue }
     if is_free(name, used, declared) { return name }
   }
 

@@ -2,7 +2,7 @@
 import unicode
 import ./model { Flat, Model, capitals, quoted, read_model }
 import ./report_model { check_report, label_of }
-import ./samples { Sample, all_suffixes, busy_sample, client_layers, review }
+import ./samples { Sample, all_suffixes, busy_sample, client_layers, lining, review }
 import ./standard { read_standard }
 
 fn remap_sample(sample: Sample, suffixes: [Text]) -> Delivery {
@@ -12,9 +12,16 @@ fn remap_sample(sample: Sample, suffixes: [Text]) -> Delivery {
 // Returns the names that each of the standard's layers is split into, from the one on the most
 // sheets. It's none if the suffixes run out.
 fn expected_names(sample: Sample, suffixes: [Text]) -> Map<Text, List<Text>>? {
+  // Only the wall and the lining can want the same name. The wall gives way if it has to.
+  order = client_layers.map(((name, _)) => name)
+  names_in_order(sample, suffixes, order)
+    else names_in_order(sample, suffixes, order.sorted_by(name => name != lining))
+}
+
+fn names_in_order(sample: Sample, suffixes: [Text], order: [Text]) -> Map<Text, List<Text>>? {
   flats = sample.model().flatten()
-  var taken = client_layers.map(((name, _)) => capitals(name)), names = Map<Text, List<Text>>()
-  for (base, _) in client_layers {
+  var taken = order.map(name => capitals(name)), names = Map<Text, List<Text>>()
+  for base in order {
     assigned = flats.filter(flat => sample.assigned_layer(flat) == base)
     names[base] = if assigned.is_empty() { [] } else { [base] }
     for position in 2..=Set.of(assigned.map(flat => flat.hidden_on)).size {
