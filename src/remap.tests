@@ -1,4 +1,5 @@
 // Compares `remap` with the slow model on generated drawings, from text to text.
+import sim
 import unicode
 import ./model { Flat, Model, capitals, quoted, read_model }
 import ./report_model { check_report, label_of }
@@ -150,4 +151,18 @@ test "any name and any geometry come through unchanged" (name: Text, geometry: T
     expect flat.item.id == name and flat.item.name == name and flat.item.geometry == geometry
     expect flat.layer == name and flat.hidden_on == [name]
   }
+}
+
+// 200 layers with an insert on each, so that there are 400 placements to classify.
+fn bytes_to_remap(rules: Str) -> Int {
+  lines = List.filled_by(200, n => "layer L{n}\ninsert {n} S layer=L{n} :\n")
+  original = read_drawing(lines.join("") + "symbol S\nobject 1 line layer=0 :\nend")
+  standard = read_standard("layer A\nlayer B\nreview R\n{rules}")
+  sim.bytes_allocated(() => { _ = remap(original, standard) })
+}
+
+fn other_names(count: Size) -> Text { List.filled_by(count, n => ",other{n}").join("") }
+
+test "a long rule isn't kept again for each conflict" {
+  expect bytes_to_remap("rule -> A\nrule symbol=S{other_names(2000)} -> B") < 10_000_000
 }
