@@ -153,9 +153,9 @@ test "any name and any geometry come through unchanged" (name: Text, geometry: T
   }
 }
 
-// 200 layers with an insert on each, so that there are 400 placements to classify.
-fn bytes_to_remap(rules: Str) -> Int {
-  lines = List.filled_by(200, n => "layer L{n}\ninsert {n} S layer=L{n} :\n")
+// Each layer has an insert, which has to be classified apart from the others.
+fn bytes_to_remap(rules: Str, layer_count: Size = 200) -> Int {
+  lines = List.filled_by(layer_count, n => "layer L{n}\ninsert {n} S layer=L{n} :\n")
   original = read_drawing(lines.join("") + "symbol S\nobject 1 line layer=0 :\nend")
   standard = read_standard("layer A\nlayer B\nreview R\n{rules}")
   sim.bytes_allocated(() => { _ = remap(original, standard) })
@@ -165,4 +165,13 @@ fn other_names(count: Size) -> Text { List.filled_by(count, n => ",other{n}").jo
 
 test "a long rule isn't kept again for each conflict" {
   expect bytes_to_remap("rule -> A\nrule symbol=S{other_names(2000)} -> B") < 10_000_000
+}
+
+test "the memory that an object takes doesn't depend on how long the rules are" {
+  key = each("layer", "kind", "symbol", "color", "linetype")
+  target = each("A", "B")
+  short = "rule -> A\nrule {key}=* -> {target}"
+  long = short + each(" {key}=*{other_names(100)}", " {key}!=x{other_names(100)}")
+  expect bytes_to_remap(long, 100) - bytes_to_remap(long, 50)
+    < (bytes_to_remap(short, 100) - bytes_to_remap(short, 50)) * 11 / 10
 }
