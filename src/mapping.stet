@@ -20,7 +20,12 @@ pub data Facts {
   symbol_patterns: List<Text>,  // Those that match a symbol which the object inserts or lies in.
 }
 
-pub type Verdict = mapped(target: Text) | conflict(matching: List<Rule>) | unclassified
+// All that a verdict keeps of a rule, whose lists of patterns may be long.
+pub data Citation { line: Int, target: Text }
+
+spec fn Citation.is_of(self, rule: Rule) -> Bool { @line == rule.line and @target == rule.target }
+
+pub type Verdict = mapped(target: Text) | conflict(matching: List<Citation>) | unclassified
 
 // When a rule matches an object of the drawing, as README.md says. The code only looks at Facts.
 pub spec fn Rule.applies_to(self, placed: Placed) -> Bool {
@@ -60,11 +65,15 @@ pub spec fn Verdict.is_right(self, rules: [Rule], placed: Placed) -> Bool {
     :mapped(target) => (any rule in rules { rule.applies_to(placed) }) and every rule in rules {
       if rule.applies_to(placed) { rule.target == target }
     }
-    :conflict(matching) => (every rule in matching { rules.has(rule) and rule.applies_to(placed) })
+    :conflict(matching) => (every cited in matching {
+      any rule in rules { cited.is_of(rule) and rule.applies_to(placed) }
+    })
       and (every rule in rules {
-        if rule.applies_to(placed) { matching.has(rule) }
+        if rule.applies_to(placed) {
+          any cited in matching { cited.is_of(rule) }
+        }
       })
-      and any rule in matching { rule.target != matching[0].target }
+      and any cited in matching { cited.target != matching[0].target }
   }
 }
 
@@ -118,8 +127,10 @@ fn Rule.matches(self, facts: Facts) -> Bool { @conditions.all(condition => condi
 pub fn classify(rules: [Rule], facts: Facts) -> Verdict {
   claim (result is :unclassified) == not rules.any(rule => rule.matches(facts))
   claim if result is :conflict(matching) {
-    matching == rules.filter(rule => rule.matches(facts))
-      and any rule in matching { rule.target != matching[0].target }
+    matching == rules
+        .filter(rule => rule.matches(facts))
+        .map(rule => Citation { line: rule.line, target: rule.target })
+      and any cited in matching { cited.target != matching[0].target }
   }
 
   // An object is never put on a client's layer that no rule names for it, or against a rule.
@@ -129,9 +140,12 @@ pub fn classify(rules: [Rule], facts: Facts) -> Verdict {
     }
   }
 
-  matching = rules.filter(rule => rule.matches(facts))
+  matching = rules.filter_map(rule => {
+    if rule.matches(facts) { Citation { line: rule.line, target: rule.target } } else { none }
+  })
+
   first = matching.first() else return :unclassified
-  if matching.all(rule => rule.target == first.target) { return :mapped(first.target) }
+  if matching.all(cited => cited.target == first.target) { return :mapped(first.target) }
   :conflict(matching)
 }
 

@@ -6,8 +6,8 @@ fn when(subject: Subject, patterns: List<Text>, is_negated: Bool = false) -> Con
   Condition { subject, is_negated, patterns }
 }
 
-fn rule_for(target: Str, conditions: List<Condition>) -> Rule {
-  Rule { line: 1, conditions, target }
+fn rule_for(line: Int, target: Str, conditions: List<Condition>) -> Rule {
+  Rule { line, conditions, target }
 }
 
 test "a condition holds if any pattern matches the whole value" {
@@ -24,17 +24,20 @@ test "a negated condition holds if no pattern matches" {
 }
 
 test "rules that agree map an object, and rules that disagree conflict" {
-  by_layer = rule_for("A", [when(:layer, ["*"])])
-  by_kind = rule_for("A", [when(:kind, ["line"])])
-  rival = rule_for("B", [when(:kind, ["line"])])
-  half_true = rule_for("C", [when(:layer, ["*"]), when(:kind, ["text"])])
+  by_layer = rule_for(1, "A", [when(:layer, ["*"])])
+  by_kind = rule_for(2, "A", [when(:kind, ["line"])])
+  rival = rule_for(3, "B", [when(:kind, ["line"])])
+  half_true = rule_for(4, "C", [when(:layer, ["*"]), when(:kind, ["text"])])
   expect classify([by_layer, half_true, by_kind], wall) == :mapped("A")
-  expect classify([by_layer, by_kind, half_true, rival], wall)
-    == :conflict([by_layer, by_kind, rival])
+  expect classify([by_layer, by_kind, half_true, rival], wall) == :conflict([
+    Citation { line: 1, target: "A" },
+    Citation { line: 2, target: "A" },
+    Citation { line: 3, target: "B" },
+  ])
   expect classify([half_true], wall) == :unclassified and classify([], wall) == :unclassified
 }
 
 test "only symbol conditions give symbol patterns" {
-  rule = rule_for("A", [when(:layer, ["*"]), when(:symbol, ["p*", "q*"], true)])
+  rule = rule_for(1, "A", [when(:layer, ["*"]), when(:symbol, ["p*", "q*"], true)])
   expect symbol_patterns_matching([rule], "porta") == ["p*"]
 }

@@ -1,5 +1,4 @@
 // Compares `remap` with the slow model on generated drawings, from text to text.
-import sim
 import unicode
 import ./model { Flat, Model, capitals, quoted, read_model }
 import ./report_model { check_report, label_of }
@@ -151,27 +150,4 @@ test "any name and any geometry come through unchanged" (name: Text, geometry: T
     expect flat.item.id == name and flat.item.name == name and flat.item.geometry == geometry
     expect flat.layer == name and flat.hidden_on == [name]
   }
-}
-
-// Each layer has an insert, which has to be classified apart from the others.
-fn bytes_to_remap(rules: Str, layer_count: Size = 200) -> Int {
-  lines = List.filled_by(layer_count, n => "layer L{n}\ninsert {n} S layer=L{n} :\n")
-  original = read_drawing(lines.join("") + "symbol S\nobject 1 line layer=0 :\nend")
-  standard = read_standard("layer A\nlayer B\nreview R\n{rules}")
-  sim.bytes_allocated(() => { _ = remap(original, standard) })
-}
-
-fn other_names(count: Size) -> Text { List.filled_by(count, n => ",other{n}").join("") }
-
-test "a long rule isn't kept again for each conflict" {
-  expect bytes_to_remap("rule -> A\nrule symbol=S{other_names(2000)} -> B") < 10_000_000
-}
-
-test "the memory that an object takes doesn't depend on how long the rules are" {
-  key = each("layer", "kind", "symbol", "color", "linetype")
-  target = each("A", "B")
-  short = "rule -> A\nrule {key}=* -> {target}"
-  long = short + each(" {key}=*{other_names(100)}", " {key}!=x{other_names(100)}")
-  expect bytes_to_remap(long, 100) - bytes_to_remap(long, 50)
-    < (bytes_to_remap(short, 100) - bytes_to_remap(short, 50)) * 11 / 10
 }

@@ -1,3 +1,4 @@
+import sim
 import ./drawing_reader { read_drawing }
 import ./standard { read_standard }
 
@@ -42,4 +43,26 @@ test "symbols that double at each of 100 levels aren't flattened" {
   }
 
   expect survey_of(text, "rule symbol=* -> A").placements.size == 102
+}
+
+// What a survey holds is what it takes to copy it. Here each of 200 layers has an insert.
+fn bytes_in_survey(rules: Str) -> Int {
+  lines = List.filled_by(200, n => "layer L{n}\ninsert {n} S layer=L{n} :\n")
+  var surveys: List<Survey> = [
+    survey_of(lines.join("") + "symbol S\nobject 1 line layer=0 :\nend", rules),
+  ]
+  sim.bytes_allocated(() => surveys.push(surveys[0]))
+}
+
+fn other_names(count: Size) -> Text { List.filled_by(count, n => ",other{n}").join("") }
+
+test "a long rule isn't kept again for each conflict" {
+  expect 0 < bytes_in_survey("rule -> A\nrule symbol=S{other_names(2000)} -> B") < 1_000_000
+}
+
+test "the memory that an object takes doesn't depend on how long the rules are" {
+  condition = each("layer", "kind", "symbol", "color", "linetype") + each("=*", "!=x")
+  rest = " -> A\nrule -> " + each("A", "B")
+  expect bytes_in_survey("rule {condition}{other_names(100)}{rest}")
+    == bytes_in_survey("rule {condition}{rest}")
 }
