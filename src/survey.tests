@@ -45,6 +45,17 @@ test "symbols that double at each of 100 levels aren't flattened" {
   expect survey_of(text, "rule symbol=* -> A").placements.size == 102
 }
 
+test "symbols aren't flattened when a rule lists them by name" {
+  var text = "symbol P0\nend\nsymbol Q0\nend\ninsert 1 P10 layer=0 :\n"
+  for level in 0..10 {
+    members = "insert 1 P{level} layer=0 :\ninsert 2 Q{level} layer=0 :\n"
+    text += "symbol P{level + 1}\n{members}end\nsymbol Q{level + 1}\n{members}end\n"
+  }
+
+  names = List.filled_by(11, level => "P{level}").join(",")
+  expect survey_of(text, "rule symbol={names} -> A").placements.size == 21
+}
+
 // What a survey holds is what it takes to copy it. Here each of 200 layers has an insert.
 fn bytes_in_survey(rules: Str) -> Int {
   lines = List.filled_by(200, n => "layer L{n}\ninsert {n} S layer=L{n} :\n")
