@@ -1,3 +1,4 @@
+import random
 import sim
 import ./drawing_reader { read_drawing }
 import ./standard { read_standard }
@@ -54,6 +55,27 @@ test "symbols aren't flattened when a rule lists them by name" {
 
   names = List.filled_by(11, level => "P{level}").join(",")
   expect survey_of(text, "rule symbol={names} -> A").placements.size == 21
+}
+
+// Here a symbol's inserts all print alike, so they can only differ in which conditions hold.
+test "a symbol is looked into once for each way that the rules can see it" (seed: u64) {
+  var rng = random.new(seed), text = "insert 1 S7 layer=0 :\n"
+  numbers = List.filled_by(8, n => n)
+  inner = numbers.map(n => rng.sample(numbers[..n], min(n, 3)))
+  for n in numbers {
+    text += "symbol S{n}\n{inner[n].map(m => "insert {m} S{m} layer=0 :\n").join("")}end\n"
+  }
+
+  var chains: List<List<Int>> = [[7]], views = Set<(Int, List<Bool>)>()
+  lists = List.filled_by(2, _ => rng.sample(numbers, rng.between(1, 5)))
+  while chains.pop() is some(chain) {
+    views.add((chain[0], lists.map(list => list.any(n => chain.has(n)))))
+    for next in inner[chain[0]] { chains.push([next] + chain) }
+  }
+
+  names = lists.map(list => list.map(n => "S{n}").join(","))
+  rules = "rule symbol={names[0]} -> A\nrule symbol!={names[1]} -> B"
+  expect survey_of(text, rules).placements.size == views.size
 }
 
 // What a survey holds is what it takes to copy it. Here each of 200 layers has an insert.
