@@ -17,7 +17,7 @@ pub data Facts {
   layer: Text,
   kind: Text,
   style: Style,
-  symbol_patterns: List<Text>,  // Those that match a symbol which the object inserts or lies in.
+  symbol_lists: List<[Text]>,  // Those that match a symbol which the object inserts or lies in.
 }
 
 // All that a verdict keeps of a rule, whose lists of patterns may be long.
@@ -48,13 +48,13 @@ spec fn is_match(pattern: Text, subject: Subject, placed: Placed) -> Bool {
   }
 }
 
-pub spec fn inserts_match(pattern: Text, chain: [Object]) -> Bool {
+spec fn inserts_match(pattern: Text, chain: [Object]) -> Bool {
   any object in chain {
     object.content is :insert(symbol) and matches_name(pattern, symbol)
   }
 }
 
-pub spec fn matches_name(pattern: Text, name: Text) -> Bool {
+spec fn matches_name(pattern: Text, name: Text) -> Bool {
   glob.matches_wildcard(pattern, name_key(name))
 }
 
@@ -77,18 +77,21 @@ pub spec fn Verdict.is_right(self, rules: [Rule], placed: Placed) -> Bool {
   }
 }
 
-pub spec fn is_symbol_pattern(pattern: Text, rules: [Rule]) -> Bool {
-  any rule in rules {
-    any condition in rule.conditions {
-      condition.subject is :symbol and condition.patterns.has(pattern)
-    }
+pub spec fn matches_symbol(list: [Text], symbol: Text) -> Bool {
+  any pattern in list { matches_name(pattern, symbol) }
+}
+
+pub spec fn matches_chain(list: [Text], chain: [Object]) -> Bool {
+  any object in chain {
+    object.content is :insert(symbol) and matches_symbol(list, symbol)
   }
 }
 
-// Of the rules' symbol patterns, `found` has just those that match a symbol in the chain.
-pub spec fn are_patterns_of(found: [Text], chain: [Object], rules: [Rule]) -> Bool {
-  every pattern: Text {
-    if is_symbol_pattern(pattern, rules) { found.has(pattern) == inserts_match(pattern, chain) }
+pub spec fn has_lists_of(lists: [List<Text>], rules: [Rule]) -> Bool {
+  every rule in rules {
+    every condition in rule.conditions {
+      if condition.subject is :symbol { lists.has(condition.patterns) }
+    }
   }
 }
 
@@ -100,7 +103,13 @@ pub spec fn Facts.describe(self, placed: Placed, rules: [Rule]) -> Bool {
       @kind == "insert"
     })
     and @style == placed.appearance.style
-    and are_patterns_of(@symbol_patterns, placed.chain, rules)
+    and every rule in rules {
+      every condition in rule.conditions {
+        if condition.subject is :symbol {
+          @symbol_lists.has(condition.patterns) == matches_chain(condition.patterns, placed.chain)
+        }
+      }
+    }
 }
 
 proof fn facts_decide(rules: [Rule], facts: Facts, placed: Placed) {
@@ -108,17 +117,19 @@ proof fn facts_decide(rules: [Rule], facts: Facts, placed: Placed) {
   claim every rule in rules { rule.matches(facts) == rule.applies_to(placed) }
 }
 
-fn Facts.match_pattern(self, subject: Subject, pattern: Text) -> Bool {
-  match subject {
-    :layer => glob.matches_wildcard(pattern, @layer)
-    :kind => glob.matches_wildcard(pattern, @kind)
-    :symbol => @symbol_patterns.has(pattern)
-    :style(property) => glob.matches_wildcard(pattern, @style.get(property))
-  }
+fn matches_any(patterns: [Text], key: Text) -> Bool {
+  patterns.any(pattern => glob.matches_wildcard(pattern, key))
 }
 
 fn Condition.holds(self, facts: Facts) -> Bool {
-  @patterns.any(pattern => facts.match_pattern(@subject, pattern)) != @is_negated
+  is_found = match @subject {
+    :layer => matches_any(@patterns, facts.layer)
+    :kind => matches_any(@patterns, facts.kind)
+    :symbol => facts.symbol_lists.has(@patterns)
+    :style(property) => matches_any(@patterns, facts.style.get(property))
+  }
+
+  is_found != @is_negated
 }
 
 fn Rule.matches(self, facts: Facts) -> Bool { @conditions.all(condition => condition.holds(facts)) }
@@ -156,36 +167,24 @@ pub proof fn classifies_rightly(rules: [Rule], facts: Facts, placed: Placed) {
   facts_decide(rules, facts, placed)
 }
 
-// Returns the rules' symbol patterns that match a symbol's name.
-pub fn symbol_patterns_matching(rules: [Rule], symbol: Text) -> List<Text> {
-  claim every pattern in result { matches_name(pattern, symbol) }
-  claim every pattern: Text {
-    if is_symbol_pattern(pattern, rules) and matches_name(pattern, symbol) { result.has(pattern) }
+// Returns each different list of patterns that the rules compare with symbols.
+pub fn symbol_lists(rules: [Rule]) -> List<List<Text>> {
+  claim has_lists_of(result, rules)
+
+  conditions = rules.flat_map(rule => rule.conditions.filter(each => each.subject is :symbol))
+  Set.of(conditions.map(condition => condition.patterns)).into_list()
+}
+
+// Returns the numbers of the lists that match a symbol's name.
+pub fn lists_matching(lists: [List<Text>], symbol: Text) -> List<Int> {
+  claim every number: Int {
+    result.has(number) == (lists.get(number) is some(list) and matches_symbol(list, symbol))
   }
 
   key = name_key(symbol)
-  var found = List<Text>()
-  for done, rule in rules {
-    invariant every pattern in found { matches_name(pattern, symbol) }
-    invariant every pattern: Text {
-      if is_symbol_pattern(pattern, rules[..done]) and matches_name(pattern, symbol) {
-        found.has(pattern)
-      }
-    }
-
-    spec earlier = found
-    for at, condition in rule.conditions {
-      invariant every pattern in found { matches_name(pattern, symbol) }
-      invariant every pattern in earlier { found.has(pattern) }
-      invariant every seen in rule.conditions[..at] {
-        every pattern in seen.patterns {
-          if seen.subject is :symbol and matches_name(pattern, symbol) { found.has(pattern) }
-        }
-      }
-
-      if condition.subject is not :symbol { continue }
-      found.append(condition.patterns.filter(pattern => glob.matches_wildcard(pattern, key)))
-    }
+  var found = List<Int>()
+  for number, list in lists {
+    if matches_any(list, key) { found.push(number) }
   }
 
   found

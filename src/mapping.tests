@@ -1,6 +1,6 @@
 import ./style { default_style }
 
-const wall = Facts { layer: "paredes", kind: "line", style: default_style, symbol_patterns: ["p*"] }
+const wall = Facts { layer: "paredes", kind: "line", style: default_style, symbol_lists: [["p*"]] }
 
 fn when(subject: Subject, patterns: List<Text>, is_negated: Bool = false) -> Condition {
   Condition { subject, is_negated, patterns }
@@ -39,5 +39,7 @@ test "rules that agree map an object, and rules that disagree conflict" {
 
 test "only symbol conditions give symbol patterns" {
   rule = rule_for(1, "A", [when(:layer, ["*"]), when(:symbol, ["p*", "q*"], true)])
-  expect symbol_patterns_matching([rule], "porta") == ["p*"]
+  lists = symbol_lists([rule, rule])
+  expect lists == [["p*", "q*"]]
+  expect lists_matching(lists, "Porta") == [0] and lists_matching(lists, "janela") == []
 }

@@ -3,13 +3,15 @@
 import unicode
 import ./appearance { Appearance, appearance_of }
 import ./drawing { Content, Drawing, Object }
-import ./mapping { Facts, Rule, Verdict, are_patterns_of, is_symbol_pattern, matches_name }
+import ./mapping { Facts, Rule, Verdict, has_lists_of, matches_chain, matches_symbol }
 import ./placed { Address, Placed, paper, placed_at, printed }
 
 part proofs/survey
 
 // All that decides what becomes of a placed object and, for an insert, of what's in it.
-data Situation { content: Content, appearance: Appearance, symbol_patterns: List<Text> }
+// `matched_lists` has the numbers of the rules' symbol lists that match it or an insert around it.
+// Which of a list's patterns matched is left out, since that can differ for every path to a symbol.
+data Situation { content: Content, appearance: Appearance, matched_lists: List<Int> }
 
 // Stands for all the placed objects that are in the same situation.
 pub data Placement {
@@ -57,9 +59,9 @@ pub fn survey_drawing(drawing: Drawing, rules: [Rule]) -> Survey {
   claim result.describes(drawing, rules)
   claim result.has_no_strays()
 
-  var surveyor = Surveyor { drawing }
+  var surveyor = Surveyor { drawing, lists: mapping.symbol_lists(rules) }
   for name, _ in drawing.symbols {
-    surveyor.patterns_by_symbol[name] = mapping.symbol_patterns_matching(rules, name)
+    surveyor.lists_by_symbol[name] = mapping.lists_matching(surveyor.lists, name)
   }
 
   top_level = surveyor.place(drawing.objects, appearance.top_level(drawing.sheets.size), [])
@@ -67,7 +69,7 @@ pub fn survey_drawing(drawing: Drawing, rules: [Rule]) -> Survey {
   // Looking into an insert may add situations, which this loop reaches in their turn.
   var placements = List<Placement>()
   while placements.size < surveyor.situations.size {
-    invariant lists_patterns(surveyor.patterns_by_symbol, rules)
+    invariant surveyor.knows_lists(rules)
     invariant surveyor.has_placed(top_level, drawing.objects, paper(drawing), [])
     invariant every number, placement in placements {
       surveyor.has_examined(number, placement, rules)
@@ -82,13 +84,13 @@ pub fn survey_drawing(drawing: Drawing, rules: [Rule]) -> Survey {
     members: List<Int> = match situation.content {
       :shape(_) => []
       :insert(symbol) =>
-        surveyor.place(drawing.symbols[symbol], situation.appearance, situation.symbol_patterns)
+        surveyor.place(drawing.symbols[symbol], situation.appearance, situation.matched_lists)
     }
 
     placements.push(Placement {
       content: situation.content,
       appearance: situation.appearance,
-      verdict: mapping.classify(rules, situation.facts()),
+      verdict: mapping.classify(rules, situation.facts(surveyor.lists)),
       members,
     })
   }
@@ -100,7 +102,8 @@ pub fn survey_drawing(drawing: Drawing, rules: [Rule]) -> Survey {
 
 type Surveyor {
   drawing: read Drawing,
-  patterns_by_symbol: Map<Text, List<Text>> = Map(),
+  lists: List<List<Text>>,
+  lists_by_symbol: Map<Text, List<Int>> = Map(),
   situations: Set<Situation> = Set(),
 }
 
@@ -109,29 +112,29 @@ fn Surveyor.place(
   edit self,
   objects: [Object],
   outer: Appearance,
-  outer_patterns: [Text],
+  outer_lists: [Int],
 ) -> List<Int> {
   claim @extends(old self)
-  claim @has_placed(result, objects, outer, outer_patterns)
+  claim @has_placed(result, objects, outer, outer_lists)
   claim every number in old @situations.size..@situations.size { result.has(number) }
 
   var numbers = List<Int>()
   for done, object in objects {
     invariant @extends(old self)
-    invariant @has_placed(numbers, objects[..done], outer, outer_patterns)
+    invariant @has_placed(numbers, objects[..done], outer, outer_lists)
     invariant every number in old @situations.size..@situations.size { numbers.has(number) }
 
-    var symbol_patterns = copy outer_patterns
+    var matched_lists = copy outer_lists
     if object.content is :insert(symbol) {
-      symbol_patterns.extend(@patterns_by_symbol[symbol])
-      symbol_patterns.sort()
-      symbol_patterns.dedup()
+      matched_lists.extend(@lists_by_symbol[symbol])
+      matched_lists.sort()
+      matched_lists.dedup()
     }
 
     situation = Situation {
       content: object.content,
       appearance: appearance_of(object, outer, @drawing.layers),
-      symbol_patterns,
+      matched_lists,
     }
 
     number = @situations.position(situation) else @situations.size
@@ -142,7 +145,7 @@ fn Surveyor.place(
   numbers
 }
 
-fn Situation.facts(self) -> Facts {
+fn Situation.facts(self, lists: [List<Text>]) -> Facts {
   Facts {
     layer: unicode.name_key(@appearance.layer),
     kind: match @content {
@@ -150,6 +153,6 @@ fn Situation.facts(self) -> Facts {
       :insert(_) => "insert"
     },
     style: @appearance.style,
-    symbol_patterns: @symbol_patterns,
+    symbol_lists: @matched_lists.map(number => lists[number][..]),
   }
 }

@@ -1,12 +1,10 @@
 // Why looking into each situation once covers the whole flattened drawing.
 part of survey
 
-spec fn lists_patterns(patterns_by_symbol: Map<Text, List<Text>>, rules: [Rule]) -> Bool {
-  every symbol, patterns in patterns_by_symbol {
-    every pattern: Text {
-      if is_symbol_pattern(pattern, rules) {
-        patterns.has(pattern) == matches_name(pattern, symbol)
-      }
+spec fn Surveyor.knows_lists(self, rules: [Rule]) -> Bool {
+  has_lists_of(@lists, rules) and every symbol, numbers in @lists_by_symbol {
+    every number: Int {
+      numbers.has(number) == (@lists.get(number) is some(list) and matches_symbol(list, symbol))
     }
   }
 }
@@ -14,7 +12,8 @@ spec fn lists_patterns(patterns_by_symbol: Map<Text, List<Text>>, rules: [Rule])
 // Situations are only ever added, so their numbers stay good.
 spec fn Surveyor.extends(self, earlier: Surveyor) -> Bool {
   identical(@drawing, earlier.drawing)
-    and identical(@patterns_by_symbol, earlier.patterns_by_symbol)
+    and identical(@lists, earlier.lists)
+    and identical(@lists_by_symbol, earlier.lists_by_symbol)
     and @situations.size >= earlier.situations.size
     and every number in 0..earlier.situations.size {
       @situations.key_at(number) == earlier.situations.key_at(number)
@@ -26,12 +25,12 @@ spec fn Surveyor.has_placed(
   numbers: [Int],
   objects: [Object],
   outer: Appearance,
-  outer_patterns: [Text],
+  outer_lists: [Int],
 ) -> Bool {
   numbers.size == objects.size and every index, number in numbers {
     0 <= number < @situations.size
       and @situations.key_at(number)
-        .is_of(objects[index], outer, outer_patterns, @drawing, @patterns_by_symbol)
+        .is_of(objects[index], outer, outer_lists, @drawing, @lists_by_symbol)
   }
 }
 
@@ -39,42 +38,50 @@ spec fn Situation.is_of(
   self,
   object: Object,
   outer: Appearance,
-  outer_patterns: [Text],
+  outer_lists: [Int],
   drawing: Drawing,
-  patterns_by_symbol: Map<Text, List<Text>>,
+  lists_by_symbol: Map<Text, List<Int>>,
 ) -> Bool {
   opaque
   @content == object.content
     and printed(object, outer, drawing.layers) == @appearance
     and match object.content {
-      :shape(_) => @symbol_patterns == outer_patterns
-      :insert(symbol) => patterns_by_symbol.get(symbol) is some(added) and every pattern: Text {
-        @symbol_patterns.has(pattern) == (outer_patterns.has(pattern) or added.has(pattern))
+      :shape(_) => @matched_lists == outer_lists
+      :insert(symbol) => lists_by_symbol.get(symbol) is some(added) and every number: Int {
+        @matched_lists.has(number) == (outer_lists.has(number) or added.has(number))
       }
     }
 }
 
-spec fn Situation.fits(self, object: Placed, rules: [Rule]) -> Bool {
-  @content == object.object.content
-    and @appearance == object.appearance
-    and are_patterns_of(@symbol_patterns, object.chain, rules)
+spec fn Situation.fits(self, object: Placed, lists: [List<Text>]) -> Bool {
+  @content == object.object.content and @appearance == object.appearance and every number: Int {
+    @matched_lists.has(number)
+      == (lists.get(number) is some(list) and matches_chain(list, object.chain))
+  }
 }
 
-spec fn Situation.deserves(self, verdict: Verdict, rules: [Rule]) -> Bool {
+spec fn Situation.deserves(self, verdict: Verdict, rules: [Rule], lists: [List<Text>]) -> Bool {
   opaque
-  @facts() returns _
-    and mapping.classify(rules, @facts()) returns _
-    and mapping.classify(rules, @facts()) == verdict
+  @facts(lists) returns _
+    and mapping.classify(rules, @facts(lists)) returns _
+    and mapping.classify(rules, @facts(lists)) == verdict
 }
 
-proof fn verdict_fits(situation: Situation, verdict: Verdict, object: Placed, rules: [Rule]) {
-  about situation.deserves(verdict, rules), verdict.is_right(rules, object)
+proof fn verdict_fits(
+  situation: Situation,
+  verdict: Verdict,
+  object: Placed,
+  rules: [Rule],
+  lists: [List<Text>],
+) {
+  about situation.deserves(verdict, rules, lists), verdict.is_right(rules, object)
 
-  require situation.deserves(verdict, rules), situation.fits(object, rules)
+  require situation.deserves(verdict, rules, lists), situation.fits(object, lists)
+  require has_lists_of(lists, rules)
 
   claim verdict.is_right(rules, object)
 
-  mapping.classifies_rightly(rules, situation.facts(), object)
+  mapping.classifies_rightly(rules, situation.facts(lists), object)
 }
 
 spec fn Surveyor.has_examined(self, number: Int, placement: Placement, rules: [Rule]) -> Bool {
@@ -82,11 +89,11 @@ spec fn Surveyor.has_examined(self, number: Int, placement: Placement, rules: [R
   situation = @situations.key_at(number)
   placement.content == situation.content
     and placement.appearance == situation.appearance
-    and situation.deserves(placement.verdict, rules)
+    and situation.deserves(placement.verdict, rules, @lists)
     and match situation.content {
       :shape(_) => placement.members.size == 0
       :insert(symbol) => @drawing.symbols.get(symbol) is some(objects)
-        and @has_placed(placement.members, objects, situation.appearance, situation.symbol_patterns)
+        and @has_placed(placement.members, objects, situation.appearance, situation.matched_lists)
     }
 }
 
@@ -96,7 +103,7 @@ spec fn is_reached(number: Int, top_level: [Int], placements: [Placement]) -> Bo
 }
 
 spec fn Surveyor.has_finished(self, survey: Survey, rules: [Rule]) -> Bool {
-  lists_patterns(@patterns_by_symbol, rules)
+  @knows_lists(rules)
     and @has_placed(survey.top_level, @drawing.objects, paper(@drawing), [])
     and survey.placements.size == @situations.size
     and every number, placement in survey.placements { @has_examined(number, placement, rules) }
@@ -108,7 +115,7 @@ proof fn situation_fits(surveyor: Surveyor, survey: Survey, rules: [Rule], addre
     none => survey.number_at(address) is none
     some(object) => survey.number_at(address) is some(number)
       and 0 <= number < surveyor.situations.size
-      and surveyor.situations.key_at(number).fits(object, rules)
+      and surveyor.situations.key_at(number).fits(object, surveyor.lists)
   }
 
   if address is :inside(around, _) { situation_fits(surveyor, survey, rules, around) }
@@ -154,7 +161,7 @@ proof fn survey_is_complete(surveyor: Surveyor, survey: Survey, rules: [Rule]) {
       none => survey.number_at(address) is none
       some(object) => survey.number_at(address) is some(number)
         and 0 <= number < surveyor.situations.size
-        and surveyor.situations.key_at(number).fits(object, rules)
+        and surveyor.situations.key_at(number).fits(object, surveyor.lists)
     }
   } by {
     situation_fits(surveyor, survey, rules, address)
