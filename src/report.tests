@@ -125,3 +125,7 @@ test "a long list of objects is wrapped, and none is dropped" {
   expect lines.all(line => line.size <= 100)
   expect lines[2..].map(line => line.trim()).join(" ") == labels.join(" ")
 }
+
+test "a sheet that's named with a dash isn't mistaken for none" {
+  expect report_of("object 1 line layer=0 :\nsheet - hides=0", "").lines().has(`  A      0     "-"`)
+}
