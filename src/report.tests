@@ -129,3 +129,16 @@ test "a long list of objects is wrapped, and none is dropped" {
 test "a sheet that's named with a dash isn't mistaken for none" {
   expect report_of("object 1 line layer=0 :\nsheet - hides=0", "").lines().has(`  A      0     "-"`)
 }
+
+test "layers that are hidden on different sheets never read the same" {
+  marks: List<Text> = ["-", ",", " ", "\"", "a"]
+  names = marks + marks.flat_map(first => marks.map(second => first + second))
+  var lists: List<List<Text>> = [[]]
+  for name in names {
+    lists.push([name])
+    for other in names { lists.push([name, other]) }
+  }
+
+  rows = lists.map(sheets => source_rows("A", Set.of(marks), sheets.map(_ => true), sheets))
+  expect Set.of(rows).size == lists.size
+}
