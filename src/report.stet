@@ -180,16 +180,20 @@ fn Report.layer_rows(self) -> List<Row> {
   rows
 }
 
+const no_sheets = "-"
+
 // A row for each original layer that feeds a new one. Only the first names the new one.
 fn source_rows(label: Text, sources: Set<Text>, hidden_on: HiddenOn, sheets: [Text]) -> List<Row> {
   var hiding = List<Text>()
   for sheet, name in sheets {
-    if hidden_on[sheet] { hiding.push(quote(name)) }
+    if hidden_on[sheet] {
+      hiding.push(if name == no_sheets { in_quotes(name) } else { quote(name) })
+    }
   }
 
   var rows: List<Row> = sources.keys().sorted().map(source => ["", quote(source)])
   rows[0][0] = label
-  rows[0].push(if hiding.is_empty() { "-" } else { hiding.join(", ") })
+  rows[0].push(if hiding.is_empty() { no_sheets } else { hiding.join(", ") })
   rows
 }
 
