@@ -90,10 +90,12 @@ audited before it's saved, and a difference would stop the program. It's proved 
 passes a drawing that keeps all four rules above, and that no other text is saved.
 
 **Proved of the command:**
+- It loads the drawing and the standard from the files that were named, and parses all of each.
 - Its only change to any file is one save of `--out`, after it has found that this is neither input.
 - After a run that saves the drawing and prints the report, it exits with 1 if some object has
   conflicting rules or none, and otherwise with 0. Exit code 1 has no other cause.
-- With exit code 2 or 3, it hasn't tried to save anything.
+- With exit code 2 or 3, it hasn't tried to save anything. It exits with 3 just when the conversion
+  reports a shortage of suffixes.
 
 **Only tested:**
 - That the files are read as described above, and how a pattern is compared with a name. Stet's

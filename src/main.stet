@@ -43,7 +43,13 @@ claim before io.save(_, saved, _) {
     and is_faithful(original, standard, read_drawing(delivery.text))
 }
 
-fn load<T: Owned>(file: cli.File, parse: fn(Str) -> T fails InputError) -> T {
+fn load<T: Owned>(file: cli.File, parse: pure fn(Str) -> T fails InputError) -> T {
+  claim if succeeds {
+    any io.read_text(path, _) returned text {
+      path == file.path() and parse(text) returns parsed and identical(result, parsed)
+    }
+  }
+
   text = io.read_text(file.path()) catch e { fail Failure.bad_input("{e}") }
   parse(text) catch e {
     fail Failure.bad_input("{file.path()}:{e.line}: {e.message}")
@@ -65,6 +71,12 @@ fn refuse_to_overwrite(input: cli.File, out: cli.File) {
 
 // Returns whether any object needs review.
 fn run(options: Options) -> Bool {
+  // The other claims speak of what was loaded, so that has to be the files that were named.
+  claim before load<Drawing>(file, _) { file.path() == options.drawing.path() }
+  claim before load<Standard>(file, _) { file.path() == options.standard.path() }
+
+  claim if io.write_stdout returned _ { succeeds }
+  claim (fails :too_few_suffixes(_)) == remap.remap failed SuffixShortage { .. }
   claim if succeeds {
     last load<Drawing> returned original
       and last load<Standard> returned standard
@@ -98,9 +110,11 @@ fn report_error(exit_code: u8, message: Str) -> u8 {
 }
 
 fn main() -> u8 {
+  claim cli.read<Options> called
   claim after cli.read<Options>(_, _, _, _, _) returned _ { run called }
   claim (result == 1) == run returned true
   claim if run called { (result == 0) == run returned false }
+  claim (result == 3) == run failed :too_few_suffixes(_)
   claim if result is 2 | 3 { io.save never called }
 
   options = cli.read<Options>("relayer") catch e { return cli.report(e) }
