@@ -12,6 +12,25 @@ SPEC.md is a brief, so these were decided without the owner.
 - **Where do unclassified objects go?** To the review layer, like conflicts, but listed apart.
 - **Should symbols that the drawing never places be delivered?** No. They're left out and listed,
   since they'd use up suffixes for objects that no sheet shows.
+- **Should an export have a last line that marks its end?** It has none. So one that's empty, or cut
+  off before its sheets, is converted, and layers that the lost sheets kept apart are merged. Only
+  the report's count of sheets shows it. A drawing with no sheets could be refused instead.
+- **May a layer get a name that can be read two ways?** Yes. With the suffixes -EXT-A and -A,
+  WALL-EXT-A may hold objects of WALL, though the client could take it for WALL-EXT's. Skipping such
+  names would refuse more drawings.
+- **Does a `#` inside a word begin a comment?** No, so that `AÇO#10` needs no quotes. But then
+  `suffixes -A# note` permits `-A#` and `note`. Such a word could be refused instead.
+- **Should `?` match `ß`?** It takes two, since `Maß` and `MASS` are the same name. One would do if
+  they were different names. No Portuguese letter is affected.
+- **Do symbols need the fewest copies?** No. A symbol is copied when no version so far can serve an
+  insert, so the same inserts can give two versions in one order and three in another.
+- **Do real drawings come near these slow cases?** No limit is set on any of them.
+  - Nested symbols that each have a rule of their own are looked into once for each path, so that a
+    conflict can list all its rules. 200 symbols, five deep, took 5 seconds and 370 MB. One rule that
+    lists them all takes no time.
+  - Each level of symbols can double the groups of objects that are on different sheets. With 18
+    levels, it took 4 seconds and 500 MB to say that the suffixes ran out.
+  - Time grows with the square of one symbol's copies, and 4,000 took 4 seconds.
 
 ## Rules that must always hold
 1. Every sheet shows exactly the same objects after conversion.
@@ -37,10 +56,13 @@ SPEC.md is a brief, so these were decided without the owner.
 - An override is marked `added` if the conversion made it, `kept` if the object had it, and
   `inherited` if the object was already `byblock`.
 - In the report's lists of objects, an id or a symbol that has a slash is quoted, as in `"P1/2"/7`.
-- A symbol is copied when no version so far can serve an insert, which may not give the fewest
-  copies. Copies are named PORTA_2, PORTA_3 and so on, skipping names in use.
+  In its lists of sheets, `-` means none, and a sheet of that name is quoted.
+- A symbol's copies are named PORTA_2, PORTA_3 and so on, skipping names in use.
 - Colors and line types are compared as names, so `1` isn't `red`. They're written in lower case.
-- Patterns are compared once case is ignored, so `ß` counts as `ss` and takes two `?`.
+- Spaces at either end of a pattern are ignored, as in a name.
+- A standard has just one review layer, which no rule can name, and can't declare layer 0.
+- Any file at `--out` is replaced, unless it's one of the two inputs. The report always goes to
+  standard output, so it's lost or mixed with the drawing if that's also `--out`.
 - Comments aren't copied, and lines are written with LF.
 - A drawing with no sheets is accepted, and then nothing needs a suffix.
 - A symbol that contains itself, an undeclared name and a repeated name or id are all refused.

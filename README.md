@@ -24,7 +24,7 @@ two of the example's objects need review.
 Both inputs are UTF-8, with a statement on each line, in any order. A `#` after a space or at the
 start of a line begins a comment. Put a name or a value in double quotes if it has a space of any
 kind or one of `= ! , : "`, or begins with `#`, and double a quote inside it. Case doesn't matter in
-names and values, apart from object ids.
+names and values, and nor do spaces at either end, apart from in object ids.
 
 ### The drawing
 
@@ -58,7 +58,8 @@ names and values, apart from object ids.
 
 A rule matches when all its conditions hold. `KEY=A,B` holds if either pattern matches, and
 `KEY!=A,B` if neither does. In a pattern, `*` is any text, `?` is one character, and `\` makes the
-next one literal. `weight=0,25` is refused, so write `0.25` for one weight, and `1.0,2.0` for two.
+next one literal. A letter whose capital is two letters, as `ß`'s is `SS`, counts as two.
+`weight=0,25` is refused, so write `0.25` for one weight, and `1.0,2.0` for two.
 
 | Key | Is compared with |
 |-|-|
@@ -102,7 +103,8 @@ passes a drawing that keeps all four rules above, and that no other text is save
   libraries do the wildcards and ignore the case, and the proofs take their answers as given.
 - The report, including that each object on the review layer is listed.
 - That a drawing is refused only when its suffixes run out, and that a run ends without a crash.
-- That no layer is split and no override added without need, and which names layers and copies get.
+- That no layer is split without need, and which names layers and copies get.
+- That an override is only added where it's needed, which in a symbol means by some insert of it.
 - That a kill, a power cut or a failing disk never leaves half a drawing.
 
 Generated drawings are compared with a slow model that flattens them, and has its own reader and
@@ -110,3 +112,4 @@ writer. Their names have quotes, accents and varied case, and collide with suffi
 copied symbols. The report has to list just what the model expects.
 
 A drawing of a million objects (73 MB) took about 10 seconds and 1.2 GB of memory.
+[NOTES.md](NOTES.md) names some unusual drawings that are much slower for their size.
