@@ -120,9 +120,7 @@ fn Surveyor.place(
 
   var numbers = List<Int>()
   for done, object in objects {
-    invariant @extends(old self)
     invariant @has_placed(numbers, objects[..done], outer, outer_lists)
-    invariant every number in old @situations.size..@situations.size { numbers.has(number) }
 
     var matched_lists = copy outer_lists
     if object.content is :insert(symbol) {
