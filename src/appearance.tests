@@ -15,6 +15,7 @@ const nested = """
   sheet A hides=Doors
   sheet B hides=Metal
   sheet C hides=0
+
   """
 
 test "layer 0, byblock and hiding reach through nested symbols" {

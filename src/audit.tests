@@ -22,6 +22,7 @@ const original = """
   object 5 text layer=C : 6,6
   object 6 spline layer=B : 7,7
   sheet S hides=A
+
   """
 
 // Object 5 has conflicting rules, and object 6 has none.
@@ -54,6 +55,7 @@ const delivered = """
   object 5 text layer=CHECK : 6,6
   object 6 spline layer=CHECK : 7,7
   sheet S hides=DOOR
+
   """
 
 fn check_edit(from: Str, to: Str) {

@@ -14,7 +14,7 @@ const client = """
 // Returns the lines of the converted drawing, without its layers and sheets.
 fn converted(text: Str) -> Text {
   layers = "layer Old color=red\nlayer New color=red\nlayer Blue color=blue\nsheet S hides=Old\n"
-  original = read_drawing(layers + text)
+  original = read_drawing(layers + text + "\n")
   standard = read_standard(client)
   drawing = convert(original, survey.survey_drawing(original, standard.rules), standard).drawing
   lines = write_drawing(drawing).lines().map(line => line.trim())

@@ -11,6 +11,7 @@ const sample = """
     object 1 arc layer=0 weight=.5 : 0,0 r=2
   end
   layer Térreo color=Red
+
   """
 
 test "names are found whatever their case, and wherever they're declared" {
@@ -34,10 +35,12 @@ test "a symbol comes after those that it inserts" {
   expect read_drawing(sample).symbols.keys() == ["Trinco", "Porta"]
 }
 
-fn refusal(text: Str) -> Text {
+fn answer_to(text: Str) -> Text {
   _ = read_drawing(text) catch e { return "{e.line}: {e.message}" }
   "accepted"
 }
+
+fn refusal(lines: Str) -> Text { answer_to("{lines}\n") }
 
 test "a drawing that can't be trusted is refused" {
   expect refusal("circle 1") == "1: expected layer, symbol, end, object, insert or sheet"
@@ -61,12 +64,13 @@ test "a drawing that can't be trusted is refused" {
 }
 
 test "a value that lacks its quotes is refused, and not cut off at its colon" {
-  expect refusal("object 1 line layer=0 color=RAL:9010 weight=0.5 : 0,0").starts_with("1: ")
+  expect refusal("object 1 line layer=0 color=RAL:9010 weight=0.5 : 0,0\nsheet S")
+    .starts_with("1: ")
 }
 
 test "a damaged drawing is read or refused, and never crashes" (position: u16, new_byte: u8?) {
   var damaged = copy sample.bytes
   at = Int(position) % damaged.size
   if new_byte is some(byte) { damaged[at] = byte } else { damaged.truncate(at) }
-  _ = refusal(damaged.utf8_lossy())
+  for ending in ["", "\n"] { _ = answer_to(damaged.utf8_lossy() + ending) }
 }

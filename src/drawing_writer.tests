@@ -18,7 +18,7 @@ test "a drawing is written back as it was read" {
   expect write_drawing(read_drawing(text)) == text
 }
 
-test "an empty drawing has only layer 0" {
-  expect write_drawing(read_drawing(""))
-    == "layer 0 color=white linetype=continuous weight=default\n"
+test "a drawing with just a sheet has only layer 0" {
+  expect write_drawing(read_drawing("sheet S\n"))
+    == "layer 0 color=white linetype=continuous weight=default\n\nsheet S\n"
 }

@@ -16,6 +16,7 @@ const five_layers = """
   object 5 line layer=T :
   sheet One hides=P,R,S
   sheet Two hides=P,T
+
   """
 
 // Returns the layer of each object.

@@ -8,6 +8,7 @@ const plan = """
   object 1 line layer=0 : 0,0 1,1
   object 2 line layer=Old : 2,2 3,3
   sheet S hides=Old
+
   """
 
 const client = "layer WALL\nreview CHECK\nsuffixes -A\nrule kind=line -> WALL\n"
@@ -100,6 +101,7 @@ test "a drawing isn't refused if another choice of suffixes would do" with scena
         object 4 arc layer=New :
         object 5 arc layer=Old :
         sheet T hides=New
+
         """,
     )
     expect run_command(command).exit_code == 0
@@ -130,7 +132,7 @@ test "whatever fails, the output is the old one or the new one" with scenarios {
 
 test "two runs at once act as if one ran after the other" with scenarios {
   with_tool(() => {
-    write_file("other", "object 1 line layer=0 :")
+    write_file("other", "object 1 line layer=0 :\nsheet S\n")
     check_concurrent(command, "other -s client -o new")
   })
 }

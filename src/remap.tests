@@ -143,6 +143,7 @@ test "any name and any geometry come through unchanged" (name: Text, geometry: T
     end
     insert {word} {word} layer={word} :{geometry}
     sheet {word} hides={word}
+
     """)
   flats = read_model(remap(original, standard).text).flatten()
   expect flats.size == 2

@@ -37,6 +37,7 @@ const busy_drawing = """
   object 5 spline layer=Blue :
   object 6 text layer=Blue linetype=continuous :
   sheet "New work" hides="Old work"
+
   """
 
 test "the report lists all that needs a person's attention" {
@@ -96,7 +97,7 @@ test "a shortage of suffixes is explained for each layer" {
 }
 
 test "a shortage says how many more suffixes are needed" {
-  text = busy_drawing + "\nlayer Roof\nobject 7 line layer=Roof :\nsheet Floor hides=Roof"
+  text = busy_drawing + "layer Roof\nobject 7 line layer=Roof :\nsheet Floor hides=Roof\n"
   expect report_of(text, "").starts_with("A needs 2 more suffixes, for 3 groups")
   expect report_of(text, "-X").starts_with("A needs 1 more suffix, for 3 groups")
   expect report_of(text, "-X -Y").starts_with("Checked 2 sheets")
@@ -114,6 +115,8 @@ test "an id or a symbol with a slash isn't mistaken for another object" {
     object S/1 spline layer=0 :
     insert 1 S layer=0 :
     insert 2 S/T layer=0 :
+    sheet All
+
     """
   expect report_of(text, "").lines().has(`    "S/1" S/1 S/"T/1" "S/T"/1`)
 }
@@ -127,7 +130,8 @@ test "a long list of objects is wrapped, and none is dropped" {
 }
 
 test "a sheet that's named with a dash isn't mistaken for none" {
-  expect report_of("object 1 line layer=0 :\nsheet - hides=0", "").lines().has(`  A      0     "-"`)
+  text = "object 1 line layer=0 :\nsheet - hides=0\n"
+  expect report_of(text, "").lines().has(`  A      0     "-"`)
 }
 
 test "layers that are hidden on different sheets never read the same" {

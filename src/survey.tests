@@ -5,7 +5,7 @@ import ./standard { read_standard }
 
 fn survey_of(drawing_text: Str, rules: Str) -> Survey {
   standard = read_standard("layer A\nlayer B\nreview R\n{rules}")
-  survey_drawing(read_drawing(drawing_text), standard.rules)
+  survey_drawing(read_drawing("{drawing_text}\nsheet All\n"), standard.rules)
 }
 
 fn Survey.verdict_at(self, path: [Int]) -> Verdict {

@@ -70,7 +70,7 @@ pub fn Typist.drawing(edit self, model: Model) -> Text {
     @mix_in(edit blocks, ["symbol {@exact(name)}\n{members}end"])
   }
 
-  text = blocks.join("\n")
+  text = blocks.join("\n") + "\n"
   if @rng.chance(0.3) { "\u{feff}" + text.replace("\n", "\r\n") } else { text }
 }
 

@@ -44,7 +44,7 @@ awk 'BEGIN {
   for (s = 50000; s > 0; s--) {
     printf "symbol S%d\ninsert 1 S%d layer=0 :\ninsert 2 S%d layer=0 :\nend\n", s, s - 1, s - 1
   }
-  print "symbol S0\nobject 1 line layer=0 : 0,0 1,1\nend"
+  print "symbol S0\nobject 1 line layer=0 : 0,0 1,1\nend\nsheet F0"
 }' > deep.drawing
 "$PROGRAM" deep.drawing -s large.standard -o deep.out > report
 [ "$(grep -c '^symbol' deep.out)" = 50001 ]
