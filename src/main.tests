@@ -136,3 +136,87 @@ test "two runs at once act as if one ran after the other" with scenarios {
     check_concurrent(command, "other -s client -o new")
   })
 }
+
+const walls = """
+  layer PAREDES
+  layer DEMOLIR
+  object 1 line layer=PAREDES : 0,0 600,0
+  object 2 line layer=DEMOLIR : 400,0 400,400
+
+  """
+
+// Its last line has no line feed, which a standard doesn't need.
+const wall_standard = "layer A-WALL\nreview REVISAR\nsuffixes -A\nrule kind=line -> A-WALL"
+
+fn run_on(drawing_bytes: [u8], standard_text: Str) -> CommandResult {
+  write_file("plan", drawing_bytes)
+  write_file("client", standard_text)
+  run_command(command)
+}
+
+// Checks that the inputs are refused and that nothing is delivered, and returns the message.
+fn refusal(drawing_bytes: [u8], standard_text: Str = wall_standard) -> Text {
+  result = run_on(drawing_bytes, standard_text)
+  expect result.exit_code == 2 and result.stdout == "" and read_file("new") == "earlier"
+  result.stderr
+}
+
+test "an export that stops before its sheets is refused" with scenarios {
+  with_tool(() => {
+    expect refusal(each(walls, ""))
+      == "relayer: plan:1: there's no sheet, so the file may have "
+        + "been cut short. If the drawing has none, add a line such as `sheet Modelo`\n"
+  })
+}
+
+test "an export that stops inside a line is refused" with scenarios {
+  with_tool(() => {
+    expect refusal(walls + each("sheet Nova", "sheet Nova hides=DEMOLIR\r"))
+      == "relayer: plan:5: the last line has no line feed, so the file may have been cut short\n"
+    expect refusal(walls + "sheet Nova\n" + each("# fim", " "))
+      == "relayer: plan:6: the last line has no line feed, so the file may have been cut short\n"
+  })
+}
+
+// The result of a run on one sheet that has only its layers to report.
+fn clean_result(layer_rows: Str) -> CommandResult {
+  report = """
+    Checked 1 sheet: the same objects, geometry and styles as before.
+
+    Layers:
+    {layer_rows.lines().map(row => "  {row}").join("\n")}
+
+    Conflicting rules: none
+
+    Unclassified objects: none
+
+    Style overrides: none
+
+    Duplicated symbols: none
+
+    Unused symbols, left out: none
+
+    """
+  CommandResult { exit_code: 0, stdout: report }
+}
+
+test "an export's lines may end with CR LF" with scenarios {
+  with_tool(() => {
+    text = (walls + "sheet Nova hides=DEMOLIR\n").replace("\n", "\r\n")
+    expect run_on(text, wall_standard) == clean_result("""
+      LAYER     FROM     HIDDEN ON
+      A-WALL    PAREDES  -
+      A-WALL-A  DEMOLIR  Nova
+      """)
+  })
+}
+
+test "a sheet that hides nothing is enough" with scenarios {
+  with_tool(() => {
+    expect run_on(walls + "sheet Modelo\n", wall_standard) == clean_result("""
+      LAYER   FROM     HIDDEN ON
+      A-WALL  DEMOLIR  -
+              PAREDES
+      """)
+  })
+}
