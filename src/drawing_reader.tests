@@ -1,3 +1,5 @@
+import random
+import ./samples { Sample }
 import ./style { Properties, Setting }
 
 const sample = """
@@ -73,4 +75,19 @@ test "a damaged drawing is read or refused, and never crashes" (position: u16, n
   at = Int(position) % damaged.size
   if new_byte is some(byte) { damaged[at] = byte } else { damaged.truncate(at) }
   for ending in ["", "\n"] { _ = answer_to(damaged.utf8_lossy() + ending) }
+}
+
+test "a cut is only accepted between two lines, after some sheet" (drawn: Sample, seed: u64) {
+  var rng = random.new(seed), kept = "", has_sheet = false
+  for line in drawn.drawing_text().split('\n') {
+    expect has_sheet or answer_to(kept) != "accepted"
+    for start in [line.first_bytes(rng.between(0, line.size)), line] {
+      expect start.is_empty() or answer_to(kept + start) != "accepted"
+    }
+
+    kept += "{line}\n"
+    if line.trim_prefix("\u{feff}").starts_with("sheet ") { has_sheet = true }
+  }
+
+  expect answer_to(kept) == "accepted"
 }

@@ -43,6 +43,13 @@ claim before io.save(_, saved, _) {
     and is_faithful(original, standard, read_drawing(delivery.text))
 }
 
+// Nothing is saved for an export that stops in the middle of a line, or before its first sheet.
+claim before io.save(_, _, _) {
+  last load<Drawing>(file, _) returned original
+    and not original.sheets.is_empty()
+    and any io.read_text(path, _) returned text { path == file.path() and text.ends_with("\n") }
+}
+
 fn load<T: Owned>(file: cli.File, parse: pure fn(Str) -> T fails InputError) -> T {
   claim if succeeds {
     any io.read_text(path, _) returned text {
