@@ -12,9 +12,6 @@ SPEC.md is a brief, so these were decided without the owner.
 - **Where do unclassified objects go?** To the review layer, like conflicts, but listed apart.
 - **Should symbols that the drawing never places be delivered?** No. They're left out and listed,
   since they'd use up suffixes for objects that no sheet shows.
-- **Should an export have a last line that marks its end?** It has none. So one that's empty, or cut
-  off before its sheets, is converted, and layers that the lost sheets kept apart are merged. Only
-  the report's count of sheets shows it. A drawing with no sheets could be refused instead.
 - **May a layer get a name that can be read two ways?** Yes. With the suffixes -EXT-A and -A,
   WALL-EXT-A may hold objects of WALL, though the client could take it for WALL-EXT's. Skipping such
   names would refuse more drawings.
@@ -41,6 +38,7 @@ SPEC.md is a brief, so these were decided without the owner.
    Everything else goes to the layer that its rules name.
 6. Apart from review layers, I deliver only the client's layers, with suffixes that it permits.
 7. My own files are never overwritten, and a failed run never leaves half a drawing.
+8. An export that stops in the middle of a line, or before its first sheet, is never converted.
 
 ## Other rules
 - A layer's plain name goes to the objects that are on the most sheets. The rest take suffixes in
@@ -64,5 +62,7 @@ SPEC.md is a brief, so these were decided without the owner.
 - Any file at `--out` is replaced, unless it's one of the two inputs. The report always goes to
   standard output, so it's lost or mixed with the drawing if that's also `--out`.
 - Comments aren't copied, and lines are written with LF.
-- A drawing with no sheets is accepted, and then nothing needs a suffix.
+- A drawing with several mistakes gets a message about just one. So one that's cut in the middle of
+  a character is refused for not being UTF-8.
+- A missing sheet, or a standard's missing review layer, is reported at line 1.
 - A symbol that contains itself, an undeclared name and a repeated name or id are all refused.

@@ -47,6 +47,13 @@ names and values, and nor do spaces at either end, apart from in object ids.
 - Inside a symbol, an object on layer `0` takes its insert's layer. Layer 0 needn't be declared.
 - A sheet shows an object unless it hides the object's layer, or that of any insert around it.
 
+An export that was cut short may have lost the sheets that keep layers apart. So a drawing is refused
+if it has no sheet, or if its last line, even a comment, doesn't end with LF or CR LF. If yours
+really has no sheets, add a line such as `sheet Modelo`.
+
+**A cut that falls exactly between two lines, after some sheet, can't be seen,** since an export has
+no end marker. The report's first line says how many sheets were read.
+
 ### The standard
 
     layer A-DOOR color=green
@@ -55,6 +62,8 @@ names and values, and nor do spaces at either end, apart from in object ids.
     suffixes -A -B
     rule layer=PORTA*,JANELA* kind!=text -> A-DOOR
     rule kind=text -> A-ANNO
+
+The standard's last line needs no line feed.
 
 A rule matches when all its conditions hold. `KEY=A,B` holds if either pattern matches, and
 `KEY!=A,B` if neither does. In a pattern, `*` is any text, `?` is one character, and `\` makes the

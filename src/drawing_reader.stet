@@ -7,6 +7,15 @@ import ./style { default_style }
 import ./syntax { InputError, Statement, each_statement, quote }
 
 pub fn read_drawing(text: Str) -> Drawing {
+  claim if succeeds { text.ends_with("\n") and not result.sheets.is_empty() }
+
+  if not text.is_empty() and not text.ends_with("\n") {
+    fail InputError {
+      line: text.count("\n") + 1,
+      message: "the last line has no line feed, so the file may have been cut short",
+    }
+  }
+
   // A name may be used above the line that declares it, so the declarations are read first.
   var reader = Reader {}
   each_statement(text, statement => reader.declare(statement))
@@ -126,6 +135,14 @@ fn Reader.finish(take self) -> Drawing {
   }
 
   order = @symbols_innermost_first()
+  if @drawing.sheets.is_empty() {
+    fail InputError {
+      line: 1,
+      message: "there's no sheet, so the file may have been cut short. "
+        + "If the drawing has none, add a line such as `sheet Modelo`",
+    }
+  }
+
   var drawing = take @drawing, sorted = Map<Text, List<Object>>()
   for name in order { sorted[name] = replace(edit drawing.symbols[name], []) }
   drawing.symbols = sorted
