@@ -220,3 +220,43 @@ test "a sheet that hides nothing is enough" with scenarios {
       """)
   })
 }
+
+test "a comment that touches a name is refused, in either file" with scenarios {
+  with_tool(() => {
+    advice = "a word ends in #: put a space before a comment, or quotes around a name\n"
+    standard_text = wall_standard.replace("suffixes -A", "suffixes -A# demolição")
+    expect refusal(walls + "sheet Nova hides=DEMOLIR\n", standard_text)
+      == "relayer: client:3: {advice}"
+    expect refusal(walls + "sheet Nova# hides=DEMOLIR\n") == "relayer: plan:5: {advice}"
+  })
+}
+
+test "a name may have a # inside it, or at its end if it's in quotes" with scenarios {
+  with_tool(() => {
+    text = """
+      layer AÇO#10
+      layer DEMOLIR
+      object 1 line layer=AÇO#10 : 0,0 600,0 barra#
+      object 2 line layer=DEMOLIR : 400,0 400,400
+      sheet Nova hides=DEMOLIR
+
+      """
+    standard_text = wall_standard.replace("suffixes -A", `suffixes "-A#" # nota#`)
+    expect run_on(text, standard_text) == clean_result("""
+      LAYER        FROM     HIDDEN ON
+      A-WALL       AÇO#10   -
+      "A-WALL-A#"  DEMOLIR  Nova
+      """)
+    expect read_file("new") == """
+      layer 0 color=white linetype=continuous weight=default
+      layer A-WALL color=white linetype=continuous weight=default
+      layer "A-WALL-A#" color=white linetype=continuous weight=default
+
+      object 1 line layer=A-WALL : 0,0 600,0 barra#
+      object 2 line layer="A-WALL-A#" : 400,0 400,400
+
+      sheet Nova hides="A-WALL-A#"
+
+      """
+  })
+}
