@@ -152,8 +152,9 @@ fn unquoted(word: Str) -> Text {
 }
 
 pub fn quoted(name: Str, is_forced: Bool = false) -> Text {
-  is_needed =
-    name.starts_with("#") or name.chars.any(c => c.is_space() or c is '=' | '!' | ',' | ':' | '"')
+  is_needed = name.starts_with("#")
+    or name.ends_with("#")
+    or name.chars.any(c => c.is_space() or c is '=' | '!' | ',' | ':' | '"')
   if is_needed or is_forced { `"` + name.replace(`"`, `""`) + `"` } else { name }
 }
 

@@ -123,7 +123,8 @@ test "a busy drawing's conversion agrees with the model" (seed: u64, count: FewS
 }
 
 // The samples' names are few, so this tries any that the readers accept.
-test "any name and any geometry come through unchanged" (name: Text, geometry: Text) {
+test "any name and any geometry come through unchanged" (start: Text, geometry: Text) {
+  name = start + each("", "#")
   if name.has('\n') or geometry.has('\n') or geometry.has('\r') { return }  // These end a line.
 
   word = quoted(name, is_forced: true)

@@ -23,7 +23,7 @@ table SampleSettings | values: [Str; 3] {
 // is never placed, of the third one's.
 const symbols: List<Text> = ["Maçaneta", "MAÇANETA_2", `Porta 3/4"`, `porta 3/4"_2`]
 const ids: List<Text> = ["a", "A", `#1: "é"`, "Maçaneta/a", "end"]
-const sheets: List<Text> = ["Demolição", "Escala 1:50", "Térreo"]
+const sheets: List<Text> = ["Demolição#", "Escala 1:50", "Térreo"]
 
 pub const wall = `Parede "nova"`
 pub const note = "Anotação"
@@ -42,7 +42,7 @@ pub const client_layers: List<(Text, List<Text>)> = [
 
 // Three sheets make at most eight groups, and these are enough for that even after collisions.
 pub const all_suffixes: List<Text> = [
-  "-Ç", "-ç-1", "-1", "-é", "-É", " a:b", "-5", "-X", "-Y", "-Z",
+  "-Ç", "-ç-1", "-1", "-é#", "-É#", " a:b", "-5", "-X", "-Y", "-Z",
 ]
 
 // Each condition is a key with its operator, and then its patterns, separated by bars.

@@ -81,3 +81,25 @@ test "a colon that can't be inside a word begins the geometry" {
   expect parts_of(each("a b=c :0,0", `a b="c":0,0`)) == ["c", "0,0"]
   expect parts_of("a b=c: 0,0") == ["c", " 0,0"] and parts_of("a b=c:") == ["c", ""]
 }
+
+fn texts_of(piece_count: Int) -> List<Text> {
+  if piece_count == 0 { return [""] }
+  texts_of(piece_count - 1).flat_map(start => Piece.all.map(piece => start + piece.text))
+}
+
+test "wherever a comment is put, the line is refused or keeps its names and values" {
+  start = each("", "a ", "a b=", "a b!=c,")
+  for rest in texts_of(each(0..=4)) {
+    commented = statements("{start}{rest}# note") catch _ { continue }
+    var expected = statements(start + rest)
+    for edit statement in expected {
+      if edit statement.geometry is some(geometry) { geometry += "# note" }
+    }
+
+    expect commented == expected
+  }
+}
+
+test "a comment may touch a closing quote" {
+  expect parts_of(each(`a "c"# note#`, `a b="c"#note`)) == ["c"]
+}
