@@ -15,8 +15,6 @@ SPEC.md is a brief, so these were decided without the owner.
 - **May a layer get a name that can be read two ways?** Yes. With the suffixes -EXT-A and -A,
   WALL-EXT-A may hold objects of WALL, though the client could take it for WALL-EXT's. Skipping such
   names would refuse more drawings.
-- **Does a `#` inside a word begin a comment?** No, so that `AÇO#10` needs no quotes. But then
-  `suffixes -A# note` permits `-A#` and `note`. Such a word could be refused instead.
 - **Should `?` match `ß`?** It takes two, since `Maß` and `MASS` are the same name. One would do if
   they were different names. No Portuguese letter is affected.
 - **Do symbols need the fewest copies?** No. A symbol is copied when no version so far can serve an
@@ -39,6 +37,7 @@ SPEC.md is a brief, so these were decided without the owner.
 6. Apart from review layers, I deliver only the client's layers, with suffixes that it permits.
 7. My own files are never overwritten, and a failed run never leaves half a drawing.
 8. An export that stops in the middle of a line, or before its first sheet, is never converted.
+9. Any drawing that the program writes, it can read again, with the same names.
 
 ## Other rules
 - A layer's plain name goes to the objects that are on the most sheets. The rest take suffixes in
@@ -61,6 +60,8 @@ SPEC.md is a brief, so these were decided without the owner.
 - A standard has just one review layer, which no rule can name, and can't declare layer 0.
 - Any file at `--out` is replaced, unless it's one of the two inputs. The report always goes to
   standard output, so it's lost or mixed with the drawing if that's also `--out`.
+- A name or value that ends in `#` is written in quotes, in the drawing and in the report.
+- A `#` straight after a closing quote begins a comment, as in `suffixes "-A"# note`.
 - Comments aren't copied, and lines are written with LF.
 - A drawing with several mistakes gets a message about just one. So one that's cut in the middle of
   a character is refused for not being UTF-8.

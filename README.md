@@ -23,8 +23,12 @@ two of the example's objects need review.
 ## The files
 Both inputs are UTF-8, with a statement on each line, in any order. A `#` after a space or at the
 start of a line begins a comment. Put a name or a value in double quotes if it has a space of any
-kind or one of `= ! , : "`, or begins with `#`, and double a quote inside it. Case doesn't matter in
-names and values, and nor do spaces at either end, apart from in object ids.
+kind or one of `= ! , : "`, or begins or ends with `#`, and double a quote inside it. Case doesn't
+matter in names and values, and nor do spaces at either end, apart from in object ids.
+
+A word without quotes that ends in `#`, as in `suffixes -A# demolição`, is refused. **But a `#` in
+the middle of a word is part of it,** as in `AÇO#10`. So `suffixes -A#demolição` has no comment, and
+permits the suffix `-A#demolição`.
 
 ### The drawing
 

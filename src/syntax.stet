@@ -83,6 +83,11 @@ fn read_word(edit input: scan.Scanner, line: Int) -> Text {
     if input.peek_byte() is some(next) and not separators.has(next) and next != '#' {
       fail InputError { line, message: "a quote inside a name or value has to be doubled" }
     }
+  } else if word.ends_with("#") {
+    fail InputError {
+      line,
+      message: "a word ends in #: put a space before a comment, or quotes around a name",
+    }
   } else if has_space(word) or runs_on(input.rest) {
     fail InputError { line, message: "a name or value with a space, quote or colon needs quotes" }
   }
@@ -111,7 +116,10 @@ fn read_quoted(edit input: scan.Scanner) -> Text? {
 
 // Writes a word so that it's read back the same.
 pub fn quote(word: Str) -> Text {
-  needs_quotes = word.find_in(separators) is not none or has_space(word) or word.starts_with("#")
+  needs_quotes = word.find_in(separators) is not none
+    or has_space(word)
+    or word.starts_with("#")
+    or word.ends_with("#")
   if needs_quotes { in_quotes(word) } else { word }
 }
 
