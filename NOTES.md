@@ -1,31 +1,7 @@
 # Notes
 
 ## Open questions
-SPEC.md is a brief, so these were decided without the owner.
-
-- **Which export format?** None is named, so README.md defines a line format. It isn't DXF.
-- **Whose line styles win?** The firm's. Where the client's layer would change how an object prints,
-  the object gets an override, which is reported. The client may prefer its own styles.
-- **What if a layer needs more suffixes than the client permits?** Nothing is written, and the
-  message says which objects can't share. Only the review layer goes on to numbers, since it isn't
-  meant to be delivered.
-- **Where do unclassified objects go?** To the review layer, like conflicts, but listed apart.
-- **Should symbols that the drawing never places be delivered?** No. They're left out and listed,
-  since they'd use up suffixes for objects that no sheet shows.
-- **May a layer get a name that can be read two ways?** Yes. With the suffixes -EXT-A and -A,
-  WALL-EXT-A may hold objects of WALL, though the client could take it for WALL-EXT's. Skipping such
-  names would refuse more drawings.
-- **Should `?` match `ß`?** It takes two, since `Maß` and `MASS` are the same name. One would do if
-  they were different names. No Portuguese letter is affected.
-- **Do symbols need the fewest copies?** No. A symbol is copied when no version so far can serve an
-  insert, so the same inserts can give two versions in one order and three in another.
-- **Do real drawings come near these slow cases?** No limit is set on any of them.
-  - Nested symbols that each have a rule of their own are looked into once for each path, so that a
-    conflict can list all its rules. 200 symbols, five deep, took 5 seconds and 370 MB. One rule that
-    lists them all takes no time.
-  - Each level of symbols can double the groups of objects that are on different sheets. With 18
-    levels, it took 4 seconds and 500 MB to say that the suffixes ran out.
-  - Time grows with the square of one symbol's copies, and 4,000 took 4 seconds.
+None.
 
 ## Rules that must always hold
 1. Every sheet shows exactly the same objects after conversion.
@@ -40,11 +16,17 @@ SPEC.md is a brief, so these were decided without the owner.
 9. Any drawing that the program writes, it can read again, with the same names.
 
 ## Other rules
+- The firm's line styles win. Where the client's layer would change how an object prints, the object
+  gets an override, which is reported.
+- When a layer's suffixes run out, the message says which objects can't share it.
 - A layer's plain name goes to the objects that are on the most sheets. The rest take suffixes in
   the standard's order, so a suffix has no meaning of its own and can change when the sheets do.
 - A suffix is skipped where it would spell another layer that the standard declares, or a name
   that's already given. Layers choose their names in the standard's order, and the review layer last.
   A layer leaves a name to a later one that would otherwise run short, if it can take another.
+- A layer may get a name that can be read two ways. With the suffixes -EXT-A and -A, WALL-EXT-A may
+  hold objects of WALL, though the client could take it for WALL-EXT's.
+- Unclassified objects share the review layer with conflicts, but are listed apart.
 - The review layer is split by sheets too. After the suffixes it takes numbers, as in REVISAR-4.
 - A suffixed layer has the style of the plain one. Only layers that are used are written, and layer 0.
 - An insert is classified like any object, and so is each object inside it, separately.
@@ -54,6 +36,9 @@ SPEC.md is a brief, so these were decided without the owner.
   `inherited` if the object was already `byblock`.
 - In the report's lists of objects, an id or a symbol that has a slash is quoted, as in `"P1/2"/7`.
   In its lists of sheets, `-` means none, and a sheet of that name is quoted.
+- Symbols that the drawing never places are left out, and listed.
+- A symbol is copied when no version so far can serve an insert, so the same inserts can give two
+  versions in one order and three in another.
 - A symbol's copies are named PORTA_2, PORTA_3 and so on, skipping names in use.
 - Colors and line types are compared as names, so `1` isn't `red`. They're written in lower case.
 - Spaces at either end of a pattern are ignored, as in a name.

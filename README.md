@@ -31,6 +31,7 @@ the middle of a word is part of it,** as in `AÇO#10`. So `suffixes -A#demoliç�
 permits the suffix `-A#demolição`.
 
 ### The drawing
+The export has this line format, which isn't DXF.
 
     layer PORTAS color=green linetype=continuous weight=0.25
     symbol PORTA
@@ -105,6 +106,7 @@ passes a drawing that keeps all four rules above, and that no other text is save
 
 **Proved of the command:**
 - It loads the drawing and the standard from the files that were named, and parses all of each.
+- It saves nothing unless the drawing's file ends with a line feed, and a sheet was read from it.
 - Its only change to any file is one save of `--out`, after it has found that this is neither input.
 - After a run that saves the drawing and prints the report, it exits with 1 if some object has
   conflicting rules or none, and otherwise with 0. Exit code 1 has no other cause.
@@ -114,6 +116,8 @@ passes a drawing that keeps all four rules above, and that no other text is save
 **Only tested:**
 - That the files are read as described above, and how a pattern is compared with a name. Stet's
   libraries do the wildcards and ignore the case, and the proofs take their answers as given.
+- That a drawing that's cut short, or a word that ends in `#` without quotes, gets exit code 2 and
+  a message with its file and line.
 - The report, including that each object on the review layer is listed.
 - That a drawing is refused only when its suffixes run out, and that a run ends without a crash.
 - That no layer is split without need, and which names layers and copies get.
@@ -124,5 +128,12 @@ Generated drawings are compared with a slow model that flattens them, and has it
 writer. Their names have quotes, accents and varied case, and collide with suffixed layers and
 copied symbols. The report has to list just what the model expects.
 
-A drawing of a million objects (73 MB) took about 10 seconds and 1.2 GB of memory.
-[NOTES.md](NOTES.md) names some unusual drawings that are much slower for their size.
+## Time and memory
+A drawing of a million objects (73 MB) took about 10 seconds and 1.2 GB of memory. Three unusual
+kinds of drawing are much slower for their size, and no limit is set on them:
+- Nested symbols that each have a rule of their own are looked into once for each path, so that a
+  conflict can list all its rules. 200 symbols, five deep, took 5 seconds and 370 MB. One rule that
+  lists them all takes no time.
+- Each level of symbols can double the groups of objects that are on different sheets. With 18
+  levels, it took 4 seconds and 500 MB to say that the suffixes ran out.
+- Time grows with the square of one symbol's copies, and 4,000 took 4 seconds.
