@@ -116,8 +116,7 @@ passes a drawing that keeps all four rules above, and that no other text is save
 **Only tested:**
 - That the files are read as described above, and how a pattern is compared with a name. Stet's
   libraries do the wildcards and ignore the case, and the proofs take their answers as given.
-- That a drawing that's cut short, or a word that ends in `#` without quotes, gets exit code 2 and
-  a message with its file and line.
+- That a word without quotes that ends in `#` is refused, and a refused input's message and exit code.
 - The report, including that each object on the review layer is listed.
 - That a drawing is refused only when its suffixes run out, and that a run ends without a crash.
 - That no layer is split without need, and which names layers and copies get.
