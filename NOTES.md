@@ -1,29 +1,41 @@
 # Notes
 
 ## Open questions
-None.
+- Should a neutral suffix that begins with a status be refused? With the status -D and the suffix
+  -D-1, walls that have no status may be split onto A-WALL-D-1, which the client could read as walls
+  to demolish. For now it's allowed, since it's not a status and doesn't spell a status layer.
 
 ## Rules that must always hold
 1. Every sheet shows exactly the same objects after conversion.
 2. No object's geometry is touched.
 3. Every object prints in the same color, line type and weight, however deep in symbols it lies.
 4. Objects share a layer only if they're visible on the same sheets.
-5. Anything that matches conflicting rules, or no rule, goes to a review layer and is listed.
-   Everything else goes to the layer that its rules name.
-6. Apart from review layers, I deliver only the client's layers, with suffixes that it permits.
+5. Anything that has conflicting rules, no rule or conflicting status lines goes to a review layer
+   and is listed. Any other object's layer is its rule's layer, then its status if it has one, then
+   at most one neutral suffix. Sheets and other objects can change only that last part, and it never
+   shares a layer with an object whose status differs.
+6. Apart from review layers, I deliver only the client's layers and their status layers, with
+   suffixes that it permits.
 7. My own files are never overwritten, and a failed run never leaves half a drawing.
 8. An export that stops in the middle of a line, or before its first sheet, is never converted.
 9. Any drawing that the program writes, it can read again, with the same names.
+10. Statuses make no difference to the drawing, report or exit code of a standard that has none.
 
 ## Other rules
 - The firm's line styles win. Where the client's layer would change how an object prints, the object
   gets an override, which is reported.
 - When a layer's suffixes run out, the message says which objects can't share it.
 - A layer's plain name goes to the objects that are on the most sheets. The rest take suffixes in
-  the standard's order, so a suffix has no meaning of its own and can change when the sheets do.
-- A suffix is skipped where it would spell another layer that the standard declares, or a name
-  that's already given. Layers choose their names in the standard's order, and the review layer last.
-  A layer leaves a name to a later one that would otherwise run short, if it can take another.
+  the standard's order, so a neutral suffix has no meaning and can change when the sheets do.
+- A suffix is skipped where it would spell another layer that the standard declares, a status layer
+  or a name that's already given. Layers choose their names in the standard's order, and the review
+  layer last. A layer leaves a name to a later one that would otherwise run short, if it can take
+  another.
+- A status layer that isn't declared comes straight after its plain layer and that layer's splits,
+  in the order of the statuses' first lines.
+- Spaces at either end of a status are ignored when it's compared with another or with a suffix, but
+  a layer's name keeps those of its first line. A conflict lists each line with that spelling too.
+- A rule that names an undeclared status layer is refused for naming a layer that isn't there.
 - A layer may get a name that can be read two ways. With the suffixes -EXT-A and -A, WALL-EXT-A may
   hold objects of WALL, though the client could take it for WALL-EXT's.
 - Unclassified objects share the review layer with conflicts, but are listed apart.
