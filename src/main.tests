@@ -58,7 +58,7 @@ test "bad input is named, and nothing is written" with scenarios {
       == CommandResult { exit_code: 2, stderr: "relayer: \"x\": no such file or folder\n" }
     expect run_command("client -s plan -o new") == CommandResult {
       exit_code: 2,
-      stderr: "relayer: plan:2: expected layer, review, suffixes or rule\n",
+      stderr: "relayer: plan:2: expected layer, review, suffixes, rule or status\n",
     }
 
     write_file("plan", [0xe7])

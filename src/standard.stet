@@ -2,20 +2,24 @@
 import unicode
 import ./drawing { layer_zero }
 import ./mapping { Condition, Rule, Subject }
-import ./names { Names }
+import ./names { Declaration, Names }
+import ./status_layers { StatusLayer, name_status_layers, with_status_layers }
 import ./style { Property, Style }
-import ./syntax { Attribute, InputError, Statement, each_statement }
+import ./syntax { Attribute, InputError, Statement, each_statement, quote }
 
 pub data Standard {
-  styles: Map<Text, Style>,  // Of the client's layers and the review layer, by name.
+  styles: Map<Text, Style>,  // Of the client's layers, status layers and review layer, by name.
   review_layer: Text,
   suffixes: List<Text>,
   rules: List<Rule>,
+  status_lines: List<Rule> = [],                  // Each one's target is its status.
+  status_layers: Map<StatusLayer, Text> = Map(),  // Each one's name in `styles`.
 }
 
 pub fn read_standard(text: Str) -> Standard {
-  var layer_names = Names("layer"), styles = Map<Text, Style>(), review: Text? = none
-  var suffixes = List<Text>(), rule_statements = List<Statement>()
+  var layer_names = Names("layer"), styles = Map<Text, Style>(), review: Declaration? = none
+  var suffixes = List<Text>(), rule_statements = List<Statement>(), status_lines = List<Rule>()
+  var statuses = Map<Text, Declaration>()
   each_statement(text, statement => match statement.keyword {
     "layer" | "review" => {
       statement.check_form("{statement.keyword} NAME [STYLE]", 1, ["color", "linetype", "weight"])
@@ -27,7 +31,7 @@ pub fn read_standard(text: Str) -> Standard {
       styles[name] = style.read_style(statement)
       if statement.keyword == "review" {
         if review is not none { fail statement.error("there can only be one review layer") }
-        review = name
+        review = Declaration { name, line: statement.line }
       }
     }
     "suffixes" => {
@@ -35,23 +39,55 @@ pub fn read_standard(text: Str) -> Standard {
       suffixes.extend(statement.words)
     }
     "rule" => rule_statements.push(statement)
-    else => fail statement.error("expected layer, review, suffixes or rule")
+    "status" => status_lines.push(read_status_line(statement, edit statuses))
+    else => fail statement.error("expected layer, review, suffixes, rule or status")
   })
 
   review_layer = review else fail InputError { line: 1, message: "a `review NAME` line is needed" }
-  rules = rule_statements.map(statement => read_rule(statement, layer_names, review_layer))
-  Standard { styles, review_layer, suffixes, rules }
+  rules = rule_statements.map(statement => read_rule(statement, layer_names, review_layer.name))
+  check_suffixes_are_neutral(suffixes, statuses)
+  status_names = name_status_layers(rules, status_lines, layer_names, review_layer)
+  Standard {
+    styles: with_status_layers(styles, status_names),
+    review_layer: review_layer.name,
+    suffixes,
+    rules,
+    status_lines,
+    status_layers: status_names,
+  }
+}
+
+fn check_suffixes_are_neutral(suffixes: [Text], statuses: Map<Text, Declaration>) {
+  for suffix in suffixes {
+    if statuses.get(unicode.name_key(suffix)) is some(status) {
+      message = "{quote(status.name)} is a status, so it can't also be in `suffixes`"
+      fail InputError { line: status.line, message }
+    }
+  }
 }
 
 fn read_rule(statement: Statement, layer_names: Names, review_layer: Str) -> Rule {
-  if statement.words.size != 2 or statement.words[0] != "->" or statement.geometry is not none {
-    fail statement.error("expected: rule KEY=PATTERN ... -> LAYER")
-  }
-
-  target = layer_names.spelling(statement, statement.words[1])
+  target = layer_names.spelling(statement, read_target(statement, "LAYER"))
   if target == review_layer { fail statement.error("a rule can't name the review layer") }
   conditions = statement.attributes.map(attribute => read_condition(statement, attribute))
   Rule { line: statement.line, conditions, target }
+}
+
+// `statuses` has each status so far by its key, with the spelling that its first line gave it.
+fn read_status_line(statement: Statement, edit statuses: Map<Text, Declaration>) -> Rule {
+  name = read_target(statement, "STATUS")
+  first = statuses.get_or_insert(unicode.name_key(name), Declaration { name, line: statement.line })
+  conditions = statement.attributes.map(attribute => read_condition(statement, attribute))
+  Rule { line: statement.line, conditions, target: first.name }
+}
+
+// Returns the word after the arrow. `placeholder` stands for it in the message.
+fn read_target(statement: Statement, placeholder: Str) -> Text {
+  if statement.words.size != 2 or statement.words[0] != "->" or statement.geometry is not none {
+    fail statement.error("expected: {statement.keyword} KEY=PATTERN ... -> {placeholder}")
+  }
+
+  statement.words[1]
 }
 
 fn read_condition(statement: Statement, attribute: Attribute) -> Condition {
@@ -61,7 +97,7 @@ fn read_condition(statement: Statement, attribute: Attribute) -> Condition {
     "symbol" => :symbol
     else => :style(
       Property.from_name(attribute.key)
-        else fail statement.error("rule doesn't take {attribute.key}=")
+        else fail statement.error("{statement.keyword} doesn't take {attribute.key}=")
     )
   }
 

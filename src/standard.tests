@@ -32,7 +32,7 @@ fn refusal(last_line: Str) -> Text {
 
 test "a standard that can't be followed is refused" {
   expect read_standard("layer A") fails InputError { .. }
-  expect refusal("sheet S") == "3: expected layer, review, suffixes or rule"
+  expect refusal("sheet S") == "3: expected layer, review, suffixes, rule or status"
   expect refusal("layer r") == "3: layer r is already declared on line 2"
   expect refusal("layer 0") == "3: layer 0 is kept for objects that inherit their layer"
   expect refusal("review S") == "3: there can only be one review layer"
@@ -66,4 +66,70 @@ test "wherever a weight stands, it needs a point" (whole: u8, decimals: Decimals
     expect refusal(line.replace("_", "{whole}.{decimals}")) == "accepted"
     expect refusal(line.replace("_", "{whole},{decimals}")).starts_with("3: ")
   }
+}
+
+test "a status line has a rule's conditions, and the spelling of its status's first line" {
+  conditions = "layer=*-DEM,Velha kind!=Text symbol=P? weight=.5"
+  standard = read_standard("""
+    status {conditions} -> -Dé
+    status -> -dÉ
+    rule {conditions} -> A
+    layer A
+    review R
+    """)
+  expect standard.status_lines == [
+    Rule { line: 1, conditions: standard.rules[0].conditions, target: "-Dé" },
+    Rule { line: 2, conditions: [], target: "-Dé" },
+  ]
+}
+
+test "a status layer follows its plain layer and has its style, unless it's declared" {
+  standard = read_standard("""
+    layer b-d color=yellow
+    layer A color=red
+    layer Unused
+    review R
+    layer B color=blue
+    rule -> B
+    rule -> a
+    status -> -N
+    status -> -D
+    status -> -n
+    """)
+  expect standard.styles.map((name, style) => "{name} {style.color}").join(", ")
+    == "b-d yellow, A red, A-N red, A-D red, Unused white, R white, B blue, B-N blue"
+}
+
+test "a malformed status line is refused" {
+  expect refusal("status layer=X " + each("", "->", "-D", "-> -D -N", "-D ->", "-> -D : 0"))
+    == "3: expected: status KEY=PATTERN ... -> STATUS"
+  expect refusal("status type=X -> -D") == "3: status doesn't take type="
+  expect refusal("status weight=0,25 -> -D").starts_with("3: a weight's decimals follow a point")
+  expect refusal(`status -> " "`).starts_with("3: a name or value is missing")
+}
+
+test "a status can't also be a neutral suffix" {
+  expect refusal("status -> -D\nsuffixes -1 " + each("-D", "-d", `"-D "`))
+    == "3: -D is a status, so it can't also be in `suffixes`"
+}
+
+test "neither a rule nor the review line can name a status layer" {
+  expect refusal("rule -> A-D\nlayer a-d\nrule -> A\nstatus -> -D")
+    == "3: a rule can't name the status layer a-d, which is A with -D"
+  expect refusal("rule -> A-D\nrule -> A\nstatus -> -D") == "3: there's no layer A-D"
+  expect read_standard("layer A\nreview a-d\nrule -> A\nstatus -> -D") fails InputError {
+    line: 2,
+    message: "the review line can't name the status layer a-d, which is A with -D",
+  }
+}
+
+test "two status layers can't have one name" {
+  expect refusal("layer A-B\nrule -> A\nrule -> A-B\nstatus -> -b-D\nstatus -> -D")
+    == "7: A-B-D would be both A with -b-D and A-B with -D"
+}
+
+test "a layer that no rule names has no status layers" {
+  expect refusal("layer A-D\nrule -> A-D\nstatus -> -D") == "accepted"
+  expect refusal("layer R-D\nrule -> R-D\nstatus -> -D") == "accepted"
+  expect refusal("layer A-B\nrule -> A\nstatus -> -B-D\nstatus -> -D") == "accepted"
 }
