@@ -37,7 +37,7 @@ type Audit {
 }
 
 pub fn check_conversion(original: Drawing, survey: Survey, standard: Standard, converted: Drawing) {
-  proved require survey.describes(original, standard.rules)
+  proved require survey.describes(original, standard)
   claim if succeeds { is_faithful(original, standard, converted) }
 
   if original.sheets != converted.sheets { fail Difference.sheets }

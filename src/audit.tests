@@ -63,7 +63,7 @@ fn check_edit(from: Str, to: Str) {
   drawing = read_drawing(original)
   standard = read_standard(client)
   edited = read_drawing(delivered.replace(from, to))
-  check_conversion(drawing, survey_drawing(drawing, standard.rules), standard, edited)
+  check_conversion(drawing, survey_drawing(drawing, standard), standard, edited)
 }
 
 test "suffixes and symbols' names are free, and so is where a style comes from" {
@@ -206,7 +206,7 @@ test "after a slip, the audit passes exactly when the model does" (seed: u64, sl
   make_slip(edit edited, slip, edit rng)
 
   converted = read_drawing(typist.drawing(edited))
-  survey = survey_drawing(drawing, standard.rules)
+  survey = survey_drawing(drawing, standard)
   if is_acceptable(sample, edited) {
     check_conversion(drawing, survey, standard, converted)
   } else {

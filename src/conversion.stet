@@ -24,7 +24,7 @@ pub data Conversion {
 pub fn convert(original: Drawing, survey: Survey, standard: Standard) -> Conversion {
   require original.has_inner_symbols_first()
   require not standard.styles.has("0") and not standard.styles.has("")
-  proved require survey.describes(original, standard.rules), survey.has_no_strays()
+  proved require survey.describes(original, standard), survey.has_no_strays()
   claim if succeeds { is_faithful(original, standard, result.drawing) }
 
   proof members_come_first(original, survey, standard)

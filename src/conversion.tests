@@ -16,7 +16,7 @@ fn converted(text: Str) -> Text {
   layers = "layer Old color=red\nlayer New color=red\nlayer Blue color=blue\nsheet S hides=Old\n"
   original = read_drawing(layers + text + "\n")
   standard = read_standard(client)
-  drawing = convert(original, survey.survey_drawing(original, standard.rules), standard).drawing
+  drawing = convert(original, survey.survey_drawing(original, standard), standard).drawing
   lines = write_drawing(drawing).lines().map(line => line.trim())
   lines
     .filter(

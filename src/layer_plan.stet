@@ -35,7 +35,7 @@ pub proof fn group_is_assigned(
   standard: Standard,
   address: Address,
 ) {
-  require survey.describes(original, standard.rules)
+  require survey.describes(original, standard)
   claim if placed_at(original, address) is some(object) {
     survey.number_at(address) is some(number)
       and survey.placements.get(number) is some(placement)

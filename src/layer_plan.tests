@@ -22,7 +22,7 @@ const five_layers = """
 // Returns the layer of each object.
 fn planned(standard_text: Str) -> List<Text> {
   standard = read_standard("review CHECK\nlayer A\n{standard_text}")
-  placements = survey.survey_drawing(read_drawing(five_layers), standard.rules).placements
+  placements = survey.survey_drawing(read_drawing(five_layers), standard).placements
   names = name_layers(groups_in_order(placements, standard), standard)
   placements.map(placement => names[group_of(placement, standard)])
 }

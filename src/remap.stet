@@ -20,7 +20,7 @@ pub fn remap(original: Drawing, standard: Standard) -> Delivery {
     result.needs_review == needs_review(original, standard.rules)
   }
 
-  surveyed = survey_drawing(original, standard.rules)
+  surveyed = survey_drawing(original, standard)
   delivery = prepare(original, surveyed, standard)
   if audit_text(original, surveyed, standard, delivery.text) is some(problem) {
     panic("the new drawing failed its audit: {problem}")
@@ -30,7 +30,7 @@ pub fn remap(original: Drawing, standard: Standard) -> Delivery {
 }
 
 fn prepare(original: Drawing, surveyed: Survey, standard: Standard) -> Delivery {
-  proved require surveyed.describes(original, standard.rules), surveyed.has_no_strays()
+  proved require surveyed.describes(original, standard), surveyed.has_no_strays()
   claim if succeeds {
     result.needs_review == needs_review(original, standard.rules)
   }
@@ -50,14 +50,14 @@ fn prepare(original: Drawing, surveyed: Survey, standard: Standard) -> Delivery 
 }
 
 proof fn review_shows_in_survey(original: Drawing, surveyed: Survey, standard: Standard) {
-  require surveyed.describes(original, standard.rules), surveyed.has_no_strays()
+  require surveyed.describes(original, standard), surveyed.has_no_strays()
   claim needs_review(original, standard.rules)
     == any placement in surveyed.placements { placement.verdict is not :mapped(_) }
 }
 
 // The text is read back, so that the audit covers the writer too.
 fn audit_text(original: Drawing, surveyed: Survey, standard: Standard, text: Str) -> Text? {
-  proved require surveyed.describes(original, standard.rules)
+  proved require surveyed.describes(original, standard)
   claim if result is none { is_faithful(original, standard, read_drawing(text)) }
 
   audit.check_conversion(original, surveyed, standard, read_drawing(text)) catch e { return "{e}" }

@@ -13,7 +13,7 @@ fn report_of(drawing_text: Str, suffixes: Str) -> Text {
     review R color=blue
     suffixes {suffixes}
     """)
-  found = survey.survey_drawing(original, standard.rules)
+  found = survey.survey_drawing(original, standard)
   converted = conversion.convert(original, found, standard) catch TooFewSuffixes { unnamed } {
     return explain_shortage(unnamed, original, found, standard)
   }

@@ -5,13 +5,20 @@ import ./appearance { Appearance, appearance_of }
 import ./drawing { Content, Drawing, Object }
 import ./mapping { Facts, Rule, Verdict, has_lists_of, matches_chain, matches_symbol }
 import ./placed { Address, Placed, paper, placed_at, printed }
+import ./standard { Standard }
+import ./statuses
 
 part proofs/survey
 
 // All that decides what becomes of a placed object and, for an insert, of what's in it.
 // `matched_lists` has the numbers of the rules' symbol lists that match it or an insert around it.
 // Which of a list's patterns matched is left out, since that can differ for every path to a symbol.
-data Situation { content: Content, appearance: Appearance, matched_lists: List<Int> }
+data Situation {
+  content: Content,
+  appearance: Appearance,
+  matched_lists: List<Int>,
+  outer_status: Verdict,  // What the status lines make of the insert that it lies in.
+}
 
 // Stands for all the placed objects that are in the same situation.
 pub data Placement {
@@ -35,7 +42,7 @@ pub spec fn Survey.number_at(self, address: Address) -> Int? {
 
 // Each object of the flattened drawing has a placement, which says how it prints and what the rules
 // make of it.
-pub spec fn Survey.describes(self, drawing: Drawing, rules: [Rule]) -> Bool {
+pub spec fn Survey.describes(self, drawing: Drawing, standard: Standard) -> Bool {
   every address: Address {
     match placed_at(drawing, address) {
       none => @number_at(address) is none
@@ -43,7 +50,7 @@ pub spec fn Survey.describes(self, drawing: Drawing, rules: [Rule]) -> Bool {
         and @placements.get(number) is some(placement)
         and placement.content == object.object.content
         and placement.appearance == object.appearance
-        and placement.verdict.is_right(rules, object)
+        and placement.verdict.is_right(standard.rules, object)
     }
   }
 }
@@ -55,24 +62,26 @@ pub spec fn Survey.has_no_strays(self) -> Bool {
   }
 }
 
-pub fn survey_drawing(drawing: Drawing, rules: [Rule]) -> Survey {
-  claim result.describes(drawing, rules)
+pub fn survey_drawing(drawing: Drawing, standard: Standard) -> Survey {
+  claim result.describes(drawing, standard)
   claim result.has_no_strays()
 
-  var surveyor = Surveyor { drawing, lists: mapping.symbol_lists(rules) }
+  lists = mapping.symbol_lists(standard.rules + standard.status_lines)
+  var surveyor = Surveyor { drawing, lists }
   for name, _ in drawing.symbols {
     surveyor.lists_by_symbol[name] = mapping.lists_matching(surveyor.lists, name)
   }
 
-  top_level = surveyor.place(drawing.objects, appearance.top_level(drawing.sheets.size), [])
+  outer = appearance.top_level(drawing.sheets.size)
+  top_level = surveyor.place(drawing.objects, outer, [], :unclassified)
 
   // Looking into an insert may add situations, which this loop reaches in their turn.
   var placements = List<Placement>()
   while placements.size < surveyor.situations.size {
-    invariant surveyor.knows_lists(rules)
+    invariant surveyor.knows_lists(standard.rules)
     invariant surveyor.has_placed(top_level, drawing.objects, paper(drawing), [])
     invariant every number, placement in placements {
-      surveyor.has_examined(number, placement, rules)
+      surveyor.has_examined(number, placement, standard.rules)
     }
 
     // Each situation was met in the drawing or in an earlier one, which is why none is a stray.
@@ -81,22 +90,29 @@ pub fn survey_drawing(drawing: Drawing, rules: [Rule]) -> Survey {
     }
 
     situation = copy surveyor.situations.key_at(placements.size)
+    facts = situation.facts(surveyor.lists)
+    status = statuses.status_of(standard.status_lines, facts, situation.outer_status)
+    verdict = statuses.with_status(mapping.classify(standard.rules, facts), status, standard)
     members: List<Int> = match situation.content {
       :shape(_) => []
-      :insert(symbol) =>
-        surveyor.place(drawing.symbols[symbol], situation.appearance, situation.matched_lists)
+      :insert(symbol) => surveyor.place(
+        drawing.symbols[symbol],
+        situation.appearance,
+        situation.matched_lists,
+        status,
+      )
     }
 
     placements.push(Placement {
       content: situation.content,
       appearance: situation.appearance,
-      verdict: mapping.classify(rules, situation.facts(surveyor.lists)),
+      verdict,
       members,
     })
   }
 
   survey = Survey { placements, top_level }
-  proof survey_is_complete(surveyor, survey, rules)
+  proof survey_is_complete(surveyor, survey, standard)
   survey
 }
 
@@ -113,6 +129,7 @@ fn Surveyor.place(
   objects: [Object],
   outer: Appearance,
   outer_lists: [Int],
+  outer_status: Verdict,
 ) -> List<Int> {
   claim @extends(old self)
   claim @has_placed(result, objects, outer, outer_lists)
@@ -133,6 +150,7 @@ fn Surveyor.place(
       content: object.content,
       appearance: appearance_of(object, outer, @drawing.layers),
       matched_lists,
+      outer_status,
     }
 
     number = @situations.position(situation) else @situations.size

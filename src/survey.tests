@@ -5,7 +5,7 @@ import ./standard { read_standard }
 
 fn survey_of(drawing_text: Str, rules: Str) -> Survey {
   standard = read_standard("layer A\nlayer B\nreview R\n{rules}")
-  survey_drawing(read_drawing("{drawing_text}\nsheet All\n"), standard.rules)
+  survey_drawing(read_drawing("{drawing_text}\nsheet All\n"), standard)
 }
 
 fn Survey.verdict_at(self, path: [Int]) -> Verdict {
@@ -98,4 +98,23 @@ test "the memory that an object takes doesn't depend on how long the rules are" 
   rest = " -> A\nrule -> " + each("A", "B")
   expect bytes_in_survey("rule {condition}{other_names(100)}{rest}")
     == bytes_in_survey("rule {condition}{rest}")
+}
+
+test "a status line can ask about a symbol that no rule mentions" {
+  survey = survey_of(bathroom, "rule -> A\nstatus symbol=sink kind=arc -> -D")
+  expect survey.verdict_at([0, 0, 0]) == :mapped("A-D")
+  expect survey.verdict_at([0, 0]) == :mapped("A") and survey.verdict_at([1, 0]) == :mapped("A")
+}
+
+test "the nearest status wins, even inside an insert whose status lines conflict" {
+  survey =
+    survey_of(bathroom, "rule -> A\nstatus symbol!=tap -> -D\nstatus symbol=sink kind=insert -> -N")
+  expect survey.verdict_at([0]) is :conflict(_) and survey.verdict_at([0, 0, 0]) == :mapped("A-N")
+}
+
+test "a symbol is looked into once for a status, however many lines give it" {
+  layers = List.filled_by(50, n => "layer L{n}\ninsert {n} S layer=L{n} :\n").join("")
+  lines = List.filled_by(50, n => "status layer=L{n} -> -D\n").join("")
+  text = layers + "layer Tag\nsymbol S\nobject 1 text layer=Tag :\nend"
+  expect survey_of(text, lines + "rule -> A").placements.size == 51
 }

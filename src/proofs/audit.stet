@@ -58,7 +58,7 @@ spec fn Audit.has_entered(self, pair: InsertPair, original: Drawing) -> Bool {
 }
 
 spec fn Audit.has_finished(self, original: Drawing) -> Bool {
-  @survey.describes(original, @standard.rules)
+  @survey.describes(original, @standard)
     and @has_compared_all(
       original.objects,
       @survey.top_level,

@@ -174,7 +174,7 @@ spec fn follows_its_members(number: Int, survey: Survey, original: Drawing) -> B
 
 proof fn members_come_first(original: Drawing, survey: Survey, standard: Standard) {
   require original.has_inner_symbols_first()
-  require survey.describes(original, standard.rules), survey.has_no_strays()
+  require survey.describes(original, standard), survey.has_no_strays()
   claim has_members_first(survey, original)
 
   prove every address: Address {
@@ -196,7 +196,7 @@ spec fn Conversion.has_finished(
   survey: Survey,
   standard: Standard,
 ) -> Bool {
-  survey.describes(original, standard.rules)
+  survey.describes(original, standard)
     and not standard.styles.has("0")
     and not standard.styles.has("")
     and @is_planned(survey, standard)

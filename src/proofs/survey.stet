@@ -143,13 +143,13 @@ proof fn has_an_address(survey: Survey, number: Int) {
   }
 }
 
-proof fn survey_is_complete(surveyor: Surveyor, survey: Survey, rules: [Rule]) {
-  require surveyor.has_finished(survey, rules)
+proof fn survey_is_complete(surveyor: Surveyor, survey: Survey, standard: Standard) {
+  require surveyor.has_finished(survey, standard.rules)
   require every each in 0..survey.placements.size {
     is_reached(each, survey.top_level, survey.placements)
   }
 
-  claim survey.describes(surveyor.drawing, rules)
+  claim survey.describes(surveyor.drawing, standard)
   claim every number in 0..survey.placements.size {
     any address: Address { survey.number_at(address) == number }
   } by {
@@ -164,6 +164,6 @@ proof fn survey_is_complete(surveyor: Surveyor, survey: Survey, rules: [Rule]) {
         and surveyor.situations.key_at(number).fits(object, surveyor.lists)
     }
   } by {
-    situation_fits(surveyor, survey, rules, address)
+    situation_fits(surveyor, survey, standard.rules, address)
   }
 }
