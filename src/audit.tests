@@ -181,23 +181,26 @@ fn is_acceptable(sample: Sample, converted: Model) -> Bool {
     if not now.looks_like(was) or groups.get_or_insert(now.layer, group) != group { return false }
   }
 
+  layers = sample.layers()
   converted.layers.all((name, style) => {
     (base, _) = groups.get(name) else return name == "0"
-    is_permitted(name, base) and client_layers.has((base, style))
+    is_permitted(name, base, layers) and layers.has((base, style))
   })
 }
 
-fn is_permitted(name: Text, base: Text) -> Bool {
+fn is_permitted(name: Text, base: Text, layers: [(Text, List<Text>)]) -> Bool {
   suffix = name.strip_prefix(base) else return false
-  if client_layers.any(((declared, _)) => capitals(declared) == capitals(name)) {
-    return suffix == ""
-  }
+  if layers.any(((declared, _)) => capitals(declared) == capitals(name)) { return suffix == "" }
 
   all_suffixes.has(suffix) or (base == review and suffix.to_int() is some(number) and number < 0)
 }
 
 test "after a slip, the audit passes exactly when the model does" (seed: u64, slip: Slip) {
-  sample = busy_sample(seed)
+  check_slip(busy_sample(seed), seed, slip)
+  check_slip(busy_sample(seed).without_statuses(), seed, slip)
+}
+
+fn check_slip(sample: Sample, seed: u64, slip: Slip) {
   drawing = read_drawing(sample.drawing_text())
   standard = read_standard(sample.standard_text(all_suffixes))
   var edited = read_model(remap(drawing, standard).text)

@@ -28,6 +28,7 @@ pub data Model {
 pub data Flat {
   item: Item,
   around: List<Item>,
+  insert: Frozen<Flat>?,  // The innermost of them, as it prints.
   layer: Text,
   hidden_on: List<Text>,
   style: List<Text>,
@@ -45,23 +46,32 @@ pub fn Flat.looks_like(self, other: Flat) -> Bool {
 
 pub fn range_of(count: Int) -> List<Int> { List.filled_by(count, n => n) }
 
-pub fn Model.flatten(self) -> List<Flat> { @flatten_inside([], @items) }
+pub fn Model.flatten(self) -> List<Flat> { @flatten_inside([], none, @items) }
 
-fn Model.flatten_inside(self, around: List<Item>, items: [Item]) -> List<Flat> {
+fn Model.flatten_inside(
+  self,
+  around: List<Item>,
+  insert: Frozen<Flat>?,
+  items: [Item],
+) -> List<Flat> {
   var flats = List<Flat>()
   for item in items {
     chain = around + [item]
     layers = range_of(chain.size).map(at => layer_of(chain[..at + 1]))
     hiding = @sheets.filter(sheet => layers.any(layer => sheet.hides.has(layer)))
-    flats.push(Flat {
+    flat = Flat {
       item,
       around,
+      insert,
       layer: layer_of(chain),
       hidden_on: hiding.map(sheet => sheet.name),
       style: range_of(3).map(property => @printed(chain, property)),
-    })
+    }
 
-    if item.is_insert { flats.append(@flatten_inside(chain, @symbols[item.name])) }
+    flats.push(flat)
+    if item.is_insert {
+      flats.append(@flatten_inside(chain, Frozen.of(flat), @symbols[item.name]))
+    }
   }
 
   flats

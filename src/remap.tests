@@ -2,7 +2,7 @@
 import unicode
 import ./model { Flat, Model, capitals, quoted, read_model }
 import ./report_model { check_report, label_of }
-import ./samples { Sample, all_suffixes, busy_sample, client_layers, lining, review }
+import ./samples { Sample, all_suffixes, busy_sample, lining, review }
 import ./standard { read_standard }
 
 fn remap_sample(sample: Sample, suffixes: [Text]) -> Delivery {
@@ -13,16 +13,16 @@ fn remap_sample(sample: Sample, suffixes: [Text]) -> Delivery {
 // sheets. It's none if the suffixes run out.
 fn expected_names(sample: Sample, suffixes: [Text]) -> Map<Text, List<Text>>? {
   // Only the wall and the lining can want the same name. The wall gives way if it has to.
-  order = client_layers.map(((name, _)) => name)
+  order = sample.layers().map(((name, _)) => name)
   names_in_order(sample, suffixes, order)
     else names_in_order(sample, suffixes, order.sorted_by(name => name != lining))
 }
 
 fn names_in_order(sample: Sample, suffixes: [Text], order: [Text]) -> Map<Text, List<Text>>? {
-  flats = sample.model().flatten()
+  by_layer = sample.model().flatten().group_by(flat => sample.assigned_layer(flat))
   var taken = order.map(name => capitals(name)), names = Map<Text, List<Text>>()
   for base in order {
-    assigned = flats.filter(flat => sample.assigned_layer(flat) == base)
+    assigned: [Flat] = by_layer.get(base) else []
     names[base] = if assigned.is_empty() { [] } else { [base] }
     for position in 2..=Set.of(assigned.map(flat => flat.hidden_on)).size {
       numbers: List<Text> = if base == review {
@@ -64,12 +64,12 @@ fn check_layers(sample: Sample, names: Map<Text, List<Text>>, converted: Model) 
 
   var layers = Map<Text, List<Text>>()
   layers["0"] = model.defaults
-  for (base, style) in client_layers {
+  for (base, style) in sample.layers() {
     expect names[base].map(name => hidden_by_layer[name].size).is_sorted()
     for name in names[base] { layers[name] = style }
   }
 
-  expect converted.layers == layers
+  expect converted.layers == layers and converted.layers.keys() == layers.keys()
 }
 
 // A line loses `bylayer` only if, in some place, its new layer's style would be wrong.
@@ -112,14 +112,19 @@ fn check_remap(sample: Sample, suffixes: [Text]) {
 
 type FewSuffixes = Int where 0 <= it <= 6
 
+fn check_sample(sample: Sample, count: FewSuffixes) {
+  for variant in [sample, sample.without_statuses()] {
+    check_remap(variant, all_suffixes)
+    check_remap(variant, all_suffixes[..count])
+  }
+}
+
 test "a conversion agrees with the model" (sample: Sample, count: FewSuffixes) {
-  check_remap(sample, all_suffixes)
-  check_remap(sample, all_suffixes[..count])
+  check_sample(sample, count)
 }
 
 test "a busy drawing's conversion agrees with the model" (seed: u64, count: FewSuffixes) {
-  check_remap(busy_sample(seed), all_suffixes)
-  check_remap(busy_sample(seed), all_suffixes[..count])
+  check_sample(busy_sample(seed), count)
 }
 
 // The samples' names are few, so this tries any that the readers accept.

@@ -1,7 +1,7 @@
 // Works out from the model all that a report has to say. It may say that in any order, but has to
 // say each thing once, and nothing else.
 import ./model { Flat, Model, capitals, properties, quoted, split_outside_quotes }
-import ./samples { Sample, review }
+import ./samples { Sample, review, targets_of }
 
 // One thing that a report says: a section's title, and then a table's cells, or a finding and an
 // object's label.
@@ -46,8 +46,10 @@ fn object_entries(sample: Sample, converted: Model) -> List<Entry> {
     }
 
     subject = (if was.item.is_insert { "insert of " } else { "" }) + quoted(was.item.name)
-    rules = sample.matching_rules(was).map(((target, line)) => "{quoted(target)} (line {line})")
-    if rules.is_empty() {
+    matching = sample.matching_rules(was)
+    cited = if targets_of(matching).size == 1 { sample.status_lines_of(was) } else { matching }
+    rules = cited.map(((target, line)) => "{quoted(target)} (line {line})")
+    if matching.is_empty() {
       entries.push(["Unclassified objects", "{move} {subject} matches no rule", label_of(now)])
     } else if sample.assigned_layer(was) == review {
       entries.push([

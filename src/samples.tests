@@ -1,7 +1,7 @@
 // Generated drawings and standards. Their names need quotes, have accents, and collide with the
 // names that the program would give to suffixed layers and to copies of symbols.
 import random
-import ./model { Flat, Item, Model, Sheet, defaults }
+import ./model { Flat, Item, Model, Sheet, capitals, defaults }
 import ./typist { Typist }
 
 table SampleLayer | text: Str         | style: [Str; 3] {
@@ -31,9 +31,10 @@ pub const lining = `PAREDE "NOVA"-ç`
 pub const review = "Revisão"
 
 // In the order in which they choose names. `lining` spells `wall` with a suffix, and so does
-// "REVISÃO-3" the review layer with a number.
+// "REVISÃO-3" the review layer with a number. "ANOTAÇÃO-DÉ" declares `note` with a status.
 pub const client_layers: List<(Text, List<Text>)> = [
   (wall, ["red", "continuous", "default"]),
+  ("ANOTAÇÃO-DÉ", ["red", "traço ponto", "0.10"]),
   (note, ["blue", "continuous", "0.10"]),
   (lining, ["red", "traço ponto", "default"]),
   ("REVISÃO-3", defaults),
@@ -77,6 +78,16 @@ fn SampleRule.matches(self, flat: Flat) -> Bool {
   }
 }
 
+// `wall` with the last of these spells `lining` with a suffix.
+table SampleStatus | text: Str {
+  demolished       | "-Dé"
+  added            | " nova#"
+  moved            | "-ç-5"
+}
+
+// It borrows a rule's conditions.
+data SampleStatusLine { like: SampleRule, status: SampleStatus }
+
 type SampleContent = line | text | insert_next | insert_innermost
 data SampleObject { content: SampleContent, layer: SampleLayer, settings: SampleSettings }
 type SampleObjects = List<SampleObject> where it.size <= 5
@@ -86,6 +97,7 @@ pub type Sample {
   levels: [SampleObjects; 4],
   sheets: [List<SampleLayer>; 3],
   rules: List<SampleRule>,
+  status_lines: List<SampleStatusLine> = [],
   declares_layer_zero: Bool,
   pub spelling: u64,
 }
@@ -111,8 +123,14 @@ pub fn busy_sample(seed: u64) -> Sample {
     })
   }
 
+  for like in rng.sample(SampleRule.all, rng.between(1, 4)) {
+    sample.status_lines.push(SampleStatusLine { like, status: pick(edit rng, SampleStatus.all) })
+  }
+
   sample
 }
+
+pub fn Sample.without_statuses(self) -> Sample { Sample { ..self, status_lines: [] } }
 
 pub fn pick<T: Copy>(edit rng: random.Rng, items: [T]) -> T { items[rng.below(items.size)] }
 
@@ -157,17 +175,18 @@ pub fn Sample.drawing_text(self) -> Text {
   typist.drawing(@model())
 }
 
-// The rules come first, so each one's line is its position.
+// The rules come first and then the status lines, so each one's line is its position.
 pub fn Sample.standard_text(self, suffixes: [Text]) -> Text {
   var typist = Typist(@spelling), text = ""
   for rule in @rules {
-    text += "rule"
-    for condition in rule.conditions.split_text(" & ") {
-      parts: List<Text> = condition.split('|').map(each => each)
-      text += " " + parts[0] + typist.list(parts[1..])
-    }
+    text += "rule{rule.conditions_text(edit typist)} -> {typist.respelled(rule.target)}\n"
+  }
 
-    text += " -> {typist.respelled(rule.target)}\n"
+  var spelled = Set<SampleStatus>()
+  for line in @status_lines {
+    name = line.status.text
+    status = if spelled.add(line.status) { typist.exact(name) } else { typist.respelled(name) }
+    text += "status{line.like.conditions_text(edit typist)} -> {status}\n"
   }
 
   for (name, style) in client_layers {
@@ -175,6 +194,16 @@ pub fn Sample.standard_text(self, suffixes: [Text]) -> Text {
   }
 
   text + "suffixes " + suffixes.map(suffix => typist.exact(suffix)).join(" ")
+}
+
+fn SampleRule.conditions_text(self, edit typist: Typist) -> Text {
+  var text = ""
+  for condition in @conditions.split_text(" & ") {
+    parts: List<Text> = condition.split('|').map(each => each)
+    text += " " + parts[0] + typist.list(parts[1..])
+  }
+
+  text
 }
 
 // Returns the target and the line of each rule that matches.
@@ -187,7 +216,44 @@ pub fn Sample.matching_rules(self, flat: Flat) -> List<(Text, Int)> {
   matching
 }
 
+// Returns the status and the line of each status line that an object has, or takes from its insert.
+pub fn Sample.status_lines_of(self, flat: Flat) -> List<(Text, Int)> {
+  var matching = List<(Text, Int)>()
+  for at, line in @status_lines {
+    if line.like.matches(flat) { matching.push((line.status.text, @rules.size + at + 1)) }
+  }
+
+  if matching.is_empty() and flat.insert is some(insert) { return @status_lines_of(insert) }
+  matching
+}
+
+pub fn targets_of(lines: [(Text, Int)]) -> List<Text> {
+  Set.of(lines.map(((target, _)) => target)).keys()
+}
+
 pub fn Sample.assigned_layer(self, flat: Flat) -> Text {
-  targets = Set.of(@matching_rules(flat).map(((target, _)) => target)).keys()
-  if targets.size == 1 { targets[0] } else { review }
+  targets = targets_of(@matching_rules(flat))
+  statuses = targets_of(@status_lines_of(flat))
+  if targets.size != 1 or statuses.size > 1 { return review }
+  name = (targets + statuses).join("")
+  declared_spelling(name) else name
+}
+
+fn declared_spelling(name: Text) -> Text? {
+  (try client_layers.first_where(((declared, _)) => capitals(declared) == capitals(name))).0
+}
+
+// All the standard's layers, with those for its statuses, in the order in which they choose names.
+pub fn Sample.layers(self) -> List<(Text, List<Text>)> {
+  var layers = List<(Text, List<Text>)>()
+  for (plain, style) in client_layers {
+    layers.push((plain, style))
+    if not @rules.any(rule => rule.target == plain) { continue }
+    for line in @status_lines {
+      name = plain + line.status.text
+      if declared_spelling(name) is none { layers.push_unique((name, style)) }
+    }
+  }
+
+  layers
 }
