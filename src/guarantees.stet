@@ -5,6 +5,7 @@ import ./drawing { Content, Drawing }
 import ./mapping { Rule }
 import ./placed { Address, Placed, placed_at }
 import ./standard { Standard }
+import ./status_layers { StatusLayer }
 
 pub spec fn is_faithful(original: Drawing, standard: Standard, converted: Drawing) -> Bool {
   opaque
@@ -51,7 +52,7 @@ pub spec fn keeps_groups_apart(original: Drawing, standard: Standard, converted:
   }
 }
 
-// Rule 5: each object is on the layer that its rules agree on, or else on the review layer.
+// Rule 5: each object is on the layer for its rules and its status, or else on the review layer.
 pub spec fn follows_the_rules(original: Drawing, standard: Standard, converted: Drawing) -> Bool {
   every address: Address {
     if placed_at(converted, address) is some(after) {
@@ -62,11 +63,13 @@ pub spec fn follows_the_rules(original: Drawing, standard: Standard, converted: 
 
 pub spec fn assigned_layer(original: Drawing, address: Address, standard: Standard) -> Text {
   opaque
-  if placed_at(original, address) is some(object)
-      and agreed_rule(object, standard.rules) is some(rule) {
-    rule.target
-  } else {
-    standard.review_layer
+  object = placed_at(original, address) else return standard.review_layer
+  rule = agreed_rule(object, standard.rules) else return standard.review_layer
+  match status_at(original, address, standard.status_lines) {
+    :absent => rule.target
+    :agreed(status) => standard.status_layers.get(StatusLayer { plain: rule.target, status })
+      else standard.review_layer
+    :disputed => standard.review_layer
   }
 }
 
@@ -78,9 +81,29 @@ pub spec fn agreed_rule(object: Placed, rules: [Rule]) -> Rule? {
   first
 }
 
-pub spec fn needs_review(original: Drawing, rules: [Rule]) -> Bool {
+pub type Status = absent | agreed(Text) | disputed
+
+pub spec fn status_at(original: Drawing, address: Address, status_lines: [Rule]) -> Status {
+  object = placed_at(original, address) else return :absent
+  match address {
+    :top_level(_) => status_within(:absent, object, status_lines)
+    :inside(insert, _) =>
+      status_within(status_at(original, insert, status_lines), object, status_lines)
+  }
+}
+
+// An object has the status lines that apply to it, or its insert's if none does.
+pub spec fn status_within(outer: Status, object: Placed, status_lines: [Rule]) -> Status {
+  opaque
+  if not any line in status_lines { line.applies_to(object) } { return outer }
+  if agreed_rule(object, status_lines) is some(line) { :agreed(line.target) } else { :disputed }
+}
+
+pub spec fn needs_review(original: Drawing, standard: Standard) -> Bool {
   any address: Address {
-    placed_at(original, address) is some(object) and agreed_rule(object, rules) is none
+    placed_at(original, address) is some(object)
+      and (agreed_rule(object, standard.rules) is none
+        or status_at(original, address, standard.status_lines) is :disputed)
   }
 }
 

@@ -2,7 +2,7 @@
 // it if they're hidden on the same sheets, and are otherwise split over its suffixes.
 import unicode { name_key }
 import ./drawing { Drawing, HiddenOn, Layer, layer_zero }
-import ./guarantees { agreed_rule, assigned_layer, is_name_for, is_numbered }
+import ./guarantees { agreed_rule, assigned_layer, is_name_for, is_numbered, status_at }
 import ./placed { Address, placed_at }
 import ./standard { Standard }
 import ./style { default_style }
@@ -39,7 +39,9 @@ pub proof fn group_is_assigned(
   claim if placed_at(original, address) is some(object) {
     survey.number_at(address) is some(number)
       and survey.placements.get(number) is some(placement)
-      and (placement.verdict is :mapped(_)) == (agreed_rule(object, standard.rules) is not none)
+      and (placement.verdict is :mapped(_))
+        == (agreed_rule(object, standard.rules) is not none
+          and status_at(original, address, standard.status_lines) is not :disputed)
       and group_of(placement, standard).base == assigned_layer(original, address, standard)
   }
 }

@@ -87,7 +87,7 @@ fn run(options: Options) -> Bool {
   claim if succeeds {
     last load<Drawing> returned original
       and last load<Standard> returned standard
-      and result == guarantees.needs_review(original, standard.rules)
+      and result == guarantees.needs_review(original, standard)
   }
 
   claim if succeeds {

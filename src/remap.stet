@@ -16,9 +16,7 @@ pub data SuffixShortage { explanation: Text }
 
 pub fn remap(original: Drawing, standard: Standard) -> Delivery {
   claim if succeeds { is_faithful(original, standard, read_drawing(result.text)) }
-  claim if succeeds {
-    result.needs_review == needs_review(original, standard.rules)
-  }
+  claim if succeeds { result.needs_review == needs_review(original, standard) }
 
   surveyed = survey_drawing(original, standard)
   delivery = prepare(original, surveyed, standard)
@@ -31,9 +29,7 @@ pub fn remap(original: Drawing, standard: Standard) -> Delivery {
 
 fn prepare(original: Drawing, surveyed: Survey, standard: Standard) -> Delivery {
   proved require surveyed.describes(original, standard), surveyed.has_no_strays()
-  claim if succeeds {
-    result.needs_review == needs_review(original, standard.rules)
-  }
+  claim if succeeds { result.needs_review == needs_review(original, standard) }
 
   proof review_shows_in_survey(original, surveyed, standard)
   converted = conversion.convert(original, surveyed, standard) catch TooFewSuffixes { unnamed } {
@@ -51,7 +47,7 @@ fn prepare(original: Drawing, surveyed: Survey, standard: Standard) -> Delivery 
 
 proof fn review_shows_in_survey(original: Drawing, surveyed: Survey, standard: Standard) {
   require surveyed.describes(original, standard), surveyed.has_no_strays()
-  claim needs_review(original, standard.rules)
+  claim needs_review(original, standard)
     == any placement in surveyed.placements { placement.verdict is not :mapped(_) }
 }
 

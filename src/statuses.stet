@@ -1,6 +1,8 @@
 // An object's status, and what it does to the layer that the rules name. Status lines are matched
 // as rules are, so a status is a Verdict too, which is `:unclassified` if the object has none.
+import ./guarantees { Status, agreed_rule, status_within }
 import ./mapping { Facts, Rule, Verdict, classify }
+import ./placed { Placed }
 import ./standard { Standard }
 import ./status_layers { StatusLayer }
 
@@ -17,5 +19,57 @@ pub fn with_status(by_rules: Verdict, status: Verdict, standard: Standard) -> Ve
     :unclassified => by_rules
     :mapped(name) => :mapped(standard.status_layers[StatusLayer { plain, status: name }])
     :conflict(_) => status
+  }
+}
+
+pub spec fn stands_for(verdict: Verdict, status: Status) -> Bool {
+  match verdict {
+    :unclassified => status is :absent
+    :mapped(name) => status == :agreed(name)
+    :conflict(_) => status is :disputed
+  }
+}
+
+pub spec fn is_right_verdict(
+  verdict: Verdict,
+  object: Placed,
+  status: Status,
+  standard: Standard,
+) -> Bool {
+  opaque
+  rule = agreed_rule(object, standard.rules) else return verdict.is_right(standard.rules, object)
+  match status {
+    :absent => verdict.is_right(standard.rules, object)
+    :agreed(name) => verdict is :mapped(layer)
+      and standard.status_layers.get(StatusLayer { plain: rule.target, status: name }) == layer
+    :disputed => verdict is :conflict(_)
+  }
+}
+
+pub proof fn status_is_right(
+  status_lines: [Rule],
+  facts: Facts,
+  outer_status: Verdict,
+  object: Placed,
+  outer: Status,
+) {
+  require facts.describe(object, status_lines), stands_for(outer_status, outer)
+  claim if status_of(status_lines, facts, outer_status) returns status {
+    stands_for(status, status_within(outer, object, status_lines))
+  }
+
+  mapping.classifies_rightly(status_lines, facts, object)
+}
+
+pub proof fn verdict_is_right(
+  by_rules: Verdict,
+  by_status: Verdict,
+  object: Placed,
+  status: Status,
+  standard: Standard,
+) {
+  require by_rules.is_right(standard.rules, object), stands_for(by_status, status)
+  claim if with_status(by_rules, by_status, standard) returns verdict {
+    is_right_verdict(verdict, object, status, standard)
   }
 }

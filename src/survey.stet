@@ -3,10 +3,11 @@
 import unicode
 import ./appearance { Appearance, appearance_of }
 import ./drawing { Content, Drawing, Object }
+import ./guarantees { Status, status_at, status_within }
 import ./mapping { Facts, Rule, Verdict, has_lists_of, matches_chain, matches_symbol }
 import ./placed { Address, Placed, paper, placed_at, printed }
 import ./standard { Standard }
-import ./statuses
+import ./statuses { is_right_verdict, stands_for, status_of, with_status }
 
 part proofs/survey
 
@@ -41,7 +42,7 @@ pub spec fn Survey.number_at(self, address: Address) -> Int? {
 }
 
 // Each object of the flattened drawing has a placement, which says how it prints and what the rules
-// make of it.
+// and the status lines make of it.
 pub spec fn Survey.describes(self, drawing: Drawing, standard: Standard) -> Bool {
   every address: Address {
     match placed_at(drawing, address) {
@@ -50,7 +51,12 @@ pub spec fn Survey.describes(self, drawing: Drawing, standard: Standard) -> Bool
         and @placements.get(number) is some(placement)
         and placement.content == object.object.content
         and placement.appearance == object.appearance
-        and placement.verdict.is_right(standard.rules, object)
+        and is_right_verdict(
+          placement.verdict,
+          object,
+          status_at(drawing, address, standard.status_lines),
+          standard,
+        )
     }
   }
 }
@@ -78,10 +84,10 @@ pub fn survey_drawing(drawing: Drawing, standard: Standard) -> Survey {
   // Looking into an insert may add situations, which this loop reaches in their turn.
   var placements = List<Placement>()
   while placements.size < surveyor.situations.size {
-    invariant surveyor.knows_lists(standard.rules)
-    invariant surveyor.has_placed(top_level, drawing.objects, paper(drawing), [])
+    invariant surveyor.knows_lists(standard)
+    invariant surveyor.has_placed(top_level, drawing.objects, paper(drawing), [], :unclassified)
     invariant every number, placement in placements {
-      surveyor.has_examined(number, placement, standard.rules)
+      surveyor.has_examined(number, placement, standard)
     }
 
     // Each situation was met in the drawing or in an earlier one, which is why none is a stray.
@@ -91,8 +97,8 @@ pub fn survey_drawing(drawing: Drawing, standard: Standard) -> Survey {
 
     situation = copy surveyor.situations.key_at(placements.size)
     facts = situation.facts(surveyor.lists)
-    status = statuses.status_of(standard.status_lines, facts, situation.outer_status)
-    verdict = statuses.with_status(mapping.classify(standard.rules, facts), status, standard)
+    status = status_of(standard.status_lines, facts, situation.outer_status)
+    verdict = with_status(mapping.classify(standard.rules, facts), status, standard)
     members: List<Int> = match situation.content {
       :shape(_) => []
       :insert(symbol) => surveyor.place(
@@ -132,12 +138,12 @@ fn Surveyor.place(
   outer_status: Verdict,
 ) -> List<Int> {
   claim @extends(old self)
-  claim @has_placed(result, objects, outer, outer_lists)
+  claim @has_placed(result, objects, outer, outer_lists, outer_status)
   claim every number in old @situations.size..@situations.size { result.has(number) }
 
   var numbers = List<Int>()
   for done, object in objects {
-    invariant @has_placed(numbers, objects[..done], outer, outer_lists)
+    invariant @has_placed(numbers, objects[..done], outer, outer_lists, outer_status)
 
     var matched_lists = copy outer_lists
     if object.content is :insert(symbol) {

@@ -1,12 +1,14 @@
 // Why looking into each situation once covers the whole flattened drawing.
 part of survey
 
-spec fn Surveyor.knows_lists(self, rules: [Rule]) -> Bool {
-  has_lists_of(@lists, rules) and every symbol, numbers in @lists_by_symbol {
-    every number: Int {
-      numbers.has(number) == (@lists.get(number) is some(list) and matches_symbol(list, symbol))
+spec fn Surveyor.knows_lists(self, standard: Standard) -> Bool {
+  has_lists_of(@lists, standard.rules)
+    and has_lists_of(@lists, standard.status_lines)
+    and every symbol, numbers in @lists_by_symbol {
+      every number: Int {
+        numbers.has(number) == (@lists.get(number) is some(list) and matches_symbol(list, symbol))
+      }
     }
-  }
 }
 
 // Situations are only ever added, so their numbers stay good.
@@ -26,11 +28,13 @@ spec fn Surveyor.has_placed(
   objects: [Object],
   outer: Appearance,
   outer_lists: [Int],
+  outer_status: Verdict,
 ) -> Bool {
   numbers.size == objects.size and every index, number in numbers {
     0 <= number < @situations.size
       and @situations.key_at(number)
         .is_of(objects[index], outer, outer_lists, @drawing, @lists_by_symbol)
+      and @situations.key_at(number).outer_status == outer_status
   }
 }
 
@@ -60,40 +64,78 @@ spec fn Situation.fits(self, object: Placed, lists: [List<Text>]) -> Bool {
   }
 }
 
-spec fn Situation.deserves(self, verdict: Verdict, rules: [Rule], lists: [List<Text>]) -> Bool {
+spec fn Situation.status(self, standard: Standard, lists: [List<Text>]) -> Verdict? {
   opaque
-  @facts(lists) returns _
-    and mapping.classify(rules, @facts(lists)) returns _
-    and mapping.classify(rules, @facts(lists)) == verdict
+  if @facts(lists) returns _
+      and status_of(standard.status_lines, @facts(lists), @outer_status) returns _ {
+    status_of(standard.status_lines, @facts(lists), @outer_status)
+  } else {
+    none
+  }
+}
+
+spec fn Situation.deserves(
+  self,
+  verdict: Verdict,
+  standard: Standard,
+  lists: [List<Text>],
+) -> Bool {
+  opaque
+  @status(standard, lists) is some(status)
+    and @facts(lists) returns _
+    and mapping.classify(standard.rules, @facts(lists)) returns _
+    and with_status(mapping.classify(standard.rules, @facts(lists)), status, standard) returns _
+    and with_status(mapping.classify(standard.rules, @facts(lists)), status, standard) == verdict
 }
 
 proof fn verdict_fits(
   situation: Situation,
   verdict: Verdict,
   object: Placed,
-  rules: [Rule],
+  outer: Status,
+  standard: Standard,
   lists: [List<Text>],
 ) {
-  about situation.deserves(verdict, rules, lists), verdict.is_right(rules, object)
+  require situation.deserves(verdict, standard, lists), situation.fits(object, lists)
+  require stands_for(situation.outer_status, outer)
+  require has_lists_of(lists, standard.rules), has_lists_of(lists, standard.status_lines)
 
-  require situation.deserves(verdict, rules, lists), situation.fits(object, lists)
-  require has_lists_of(lists, rules)
+  claim situation.status(standard, lists) is some(status)
+    and stands_for(status, status_within(outer, object, standard.status_lines))
+  claim is_right_verdict(
+    verdict,
+    object,
+    status_within(outer, object, standard.status_lines),
+    standard,
+  )
 
-  claim verdict.is_right(rules, object)
-
-  mapping.classifies_rightly(rules, situation.facts(lists), object)
+  facts = situation.facts(lists)
+  mapping.classifies_rightly(standard.rules, facts, object)
+  statuses.status_is_right(standard.status_lines, facts, situation.outer_status, object, outer)
+  if situation.status(standard, lists) is some(status) {
+    statuses.verdict_is_right(
+      mapping.classify(standard.rules, facts),
+      status,
+      object,
+      status_within(outer, object, standard.status_lines),
+      standard,
+    )
+  }
 }
 
-spec fn Surveyor.has_examined(self, number: Int, placement: Placement, rules: [Rule]) -> Bool {
+spec fn Surveyor.has_examined(self, number: Int, placement: Placement, standard: Standard) -> Bool {
   if not 0 <= number < @situations.size { return false }
   situation = @situations.key_at(number)
   placement.content == situation.content
     and placement.appearance == situation.appearance
-    and situation.deserves(placement.verdict, rules, @lists)
+    and situation.deserves(placement.verdict, standard, @lists)
     and match situation.content {
       :shape(_) => placement.members.size == 0
       :insert(symbol) => @drawing.symbols.get(symbol) is some(objects)
-        and @has_placed(placement.members, objects, situation.appearance, situation.matched_lists)
+        and situation.status(standard, @lists) is some(status)
+        and @has_placed(
+          placement.members, objects, situation.appearance, situation.matched_lists, status,
+        )
     }
 }
 
@@ -102,15 +144,15 @@ spec fn is_reached(number: Int, top_level: [Int], placements: [Placement]) -> Bo
     or any earlier, placement in placements { earlier < number and placement.members.has(number) }
 }
 
-spec fn Surveyor.has_finished(self, survey: Survey, rules: [Rule]) -> Bool {
-  @knows_lists(rules)
-    and @has_placed(survey.top_level, @drawing.objects, paper(@drawing), [])
+spec fn Surveyor.has_finished(self, survey: Survey, standard: Standard) -> Bool {
+  @knows_lists(standard)
+    and @has_placed(survey.top_level, @drawing.objects, paper(@drawing), [], :unclassified)
     and survey.placements.size == @situations.size
-    and every number, placement in survey.placements { @has_examined(number, placement, rules) }
+    and every number, placement in survey.placements { @has_examined(number, placement, standard) }
 }
 
-proof fn situation_fits(surveyor: Surveyor, survey: Survey, rules: [Rule], address: Address) {
-  require surveyor.has_finished(survey, rules)
+proof fn situation_fits(surveyor: Surveyor, survey: Survey, standard: Standard, address: Address) {
+  require surveyor.has_finished(survey, standard)
   claim match placed_at(surveyor.drawing, address) {
     none => survey.number_at(address) is none
     some(object) => survey.number_at(address) is some(number)
@@ -118,7 +160,49 @@ proof fn situation_fits(surveyor: Surveyor, survey: Survey, rules: [Rule], addre
       and surveyor.situations.key_at(number).fits(object, surveyor.lists)
   }
 
-  if address is :inside(around, _) { situation_fits(surveyor, survey, rules, around) }
+  if address is :inside(around, _) { situation_fits(surveyor, survey, standard, around) }
+}
+
+spec fn Surveyor.covers(self, survey: Survey, standard: Standard, address: Address) -> Bool {
+  object = placed_at(@drawing, address) else return survey.number_at(address) is none
+  status = status_at(@drawing, address, standard.status_lines)
+  survey.number_at(address) is some(number)
+    and 0 <= number < @situations.size
+    and @situations.key_at(number).fits(object, @lists)
+    and @situations.key_at(number).status(standard, @lists) is some(found)
+    and stands_for(found, status)
+    and survey.placements.get(number) is some(placement)
+    and is_right_verdict(placement.verdict, object, status, standard)
+}
+
+proof fn address_is_covered(
+  surveyor: Surveyor,
+  survey: Survey,
+  standard: Standard,
+  address: Address,
+) {
+  require surveyor.has_finished(survey, standard)
+  claim surveyor.covers(survey, standard, address)
+
+  situation_fits(surveyor, survey, standard, address)
+  if address is :inside(around, _) { address_is_covered(surveyor, survey, standard, around) }
+  if placed_at(surveyor.drawing, address) is some(object)
+      and survey.number_at(address) is some(number) {
+    outer: Status = match address {
+      :top_level(_) => :absent
+      :inside(around, _) => status_at(surveyor.drawing, around, standard.status_lines)
+    }
+
+    situation = surveyor.situations.key_at(number)
+    verdict_fits(
+      situation,
+      survey.placements[number].verdict,
+      object,
+      outer,
+      standard,
+      surveyor.lists,
+    )
+  }
 }
 
 proof fn has_an_address(survey: Survey, number: Int) {
@@ -144,7 +228,7 @@ proof fn has_an_address(survey: Survey, number: Int) {
 }
 
 proof fn survey_is_complete(surveyor: Surveyor, survey: Survey, standard: Standard) {
-  require surveyor.has_finished(survey, standard.rules)
+  require surveyor.has_finished(survey, standard)
   require every each in 0..survey.placements.size {
     is_reached(each, survey.top_level, survey.placements)
   }
@@ -156,14 +240,7 @@ proof fn survey_is_complete(surveyor: Surveyor, survey: Survey, standard: Standa
     has_an_address(survey, number)
   }
 
-  prove every address: Address {
-    match placed_at(surveyor.drawing, address) {
-      none => survey.number_at(address) is none
-      some(object) => survey.number_at(address) is some(number)
-        and 0 <= number < surveyor.situations.size
-        and surveyor.situations.key_at(number).fits(object, surveyor.lists)
-    }
-  } by {
-    situation_fits(surveyor, survey, standard.rules, address)
+  prove every address: Address { surveyor.covers(survey, standard, address) } by {
+    address_is_covered(surveyor, survey, standard, address)
   }
 }
