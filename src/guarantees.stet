@@ -5,7 +5,7 @@ import ./drawing { Content, Drawing }
 import ./mapping { Rule }
 import ./placed { Address, Placed, placed_at }
 import ./standard { Standard }
-import ./status_layers { StatusLayer }
+import ./status_layers { StatusLayer, spells }
 
 pub spec fn is_faithful(original: Drawing, standard: Standard, converted: Drawing) -> Bool {
   opaque
@@ -84,6 +84,10 @@ pub spec fn agreed_rule(object: Placed, rules: [Rule]) -> Rule? {
 pub type Status = absent | agreed(Text) | disputed
 
 pub spec fn status_at(original: Drawing, address: Address, status_lines: [Rule]) -> Status {
+  claim if result is :agreed(status) {
+    any line in status_lines { line.target == status }
+  }
+
   object = placed_at(original, address) else return :absent
   match address {
     :top_level(_) => status_within(:absent, object, status_lines)
@@ -105,6 +109,43 @@ pub spec fn needs_review(original: Drawing, standard: Standard) -> Bool {
       and (agreed_rule(object, standard.rules) is none
         or status_at(original, address, standard.status_lines) is :disputed)
   }
+}
+
+// Rule 5, as the client reads it: outside review, a layer's name has its objects' status, and new
+// work never shares one with work to demolish.
+pub spec fn shows_statuses(original: Drawing, standard: Standard, converted: Drawing) -> Bool {
+  opaque
+  every address: Address {
+    status = status_at(original, address, standard.status_lines)
+    if placed_at(original, address) is some(before)
+        and placed_at(converted, address) is some(after)
+        and agreed_rule(before, standard.rules) is some(rule)
+        and status is not :disputed {
+      base = assigned_layer(original, address, standard)
+      is_name_for(after.appearance.layer, base, standard)
+        and (if status is :agreed(name) {
+          spells(base, rule.target, name)
+        } else {
+          base == rule.target
+        })
+        and base != standard.review_layer
+        and every other: Address {
+          if placed_at(converted, other) is some(neighbor)
+              and neighbor.appearance.layer == after.appearance.layer {
+            status_at(original, other, standard.status_lines) == status
+          }
+        }
+    }
+  }
+}
+
+pub proof fn faithful_drawing_shows_statuses(
+  original: Drawing,
+  standard: Standard,
+  converted: Drawing,
+) {
+  require standard.is_unambiguous(), is_faithful(original, standard, converted)
+  claim shows_statuses(original, standard, converted)
 }
 
 // Rule 6: apart from layer 0, each layer is one of the standard's, and has its style.

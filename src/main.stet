@@ -4,7 +4,7 @@ import io
 import system
 import ./drawing { Drawing }
 import ./drawing_reader { read_drawing }
-import ./guarantees { is_faithful }
+import ./guarantees { is_faithful, shows_statuses }
 import ./remap { SuffixShortage }
 import ./standard { Standard, read_standard }
 import ./syntax { InputError }
@@ -41,6 +41,7 @@ claim before io.save(_, saved, _) {
     and last remap.remap returned delivery
     and saved == delivery.text.bytes
     and is_faithful(original, standard, read_drawing(delivery.text))
+    and shows_statuses(original, standard, read_drawing(delivery.text))
 }
 
 // Nothing is saved for an export that stops in the middle of a line, or before its first sheet.

@@ -5,6 +5,9 @@ pub data Declaration { name: Text, line: Int }
 
 // As in CAD programs, names that differ only in case are the same name.
 pub type Names { noun: Text, by_key: Map<Text, Declaration> = Map() }
+  claim every key, declaration in @by_key {
+    unicode.name_key(declaration.name) returns _ and unicode.name_key(declaration.name) == key
+  }
 
 pub fn Names.new(noun: Str) -> Names { Names { noun } }
 

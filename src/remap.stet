@@ -4,7 +4,7 @@ import ./conversion
 import ./drawing { Drawing }
 import ./drawing_reader { read_drawing }
 import ./drawing_writer { write_drawing }
-import ./guarantees { is_faithful, needs_review }
+import ./guarantees { is_faithful, needs_review, shows_statuses }
 import ./layer_plan { TooFewSuffixes }
 import ./report
 import ./standard { Standard }
@@ -15,7 +15,12 @@ pub data Delivery { text: Text, report: Text, needs_review: Bool }
 pub data SuffixShortage { explanation: Text }
 
 pub fn remap(original: Drawing, standard: Standard) -> Delivery {
+  proved require standard.is_unambiguous()
   claim if succeeds { is_faithful(original, standard, read_drawing(result.text)) }
+  claim if succeeds {
+    shows_statuses(original, standard, read_drawing(result.text))
+  }
+
   claim if succeeds { result.needs_review == needs_review(original, standard) }
 
   surveyed = survey_drawing(original, standard)
@@ -24,6 +29,7 @@ pub fn remap(original: Drawing, standard: Standard) -> Delivery {
     panic("the new drawing failed its audit: {problem}")
   }
 
+  proof guarantees.faithful_drawing_shows_statuses(original, standard, read_drawing(delivery.text))
   delivery
 }
 

@@ -3,7 +3,7 @@ import unicode
 import ./drawing { layer_zero }
 import ./mapping { Condition, Rule, Subject }
 import ./names { Declaration, Names }
-import ./status_layers { StatusLayer, name_status_layers, with_status_layers }
+import ./status_layers { StatusLayer, are_well_named, name_status_layers, with_status_layers }
 import ./style { Property, Style }
 import ./syntax { Attribute, InputError, Statement, each_statement, quote }
 
@@ -16,7 +16,15 @@ pub data Standard {
   status_layers: Map<StatusLayer, Text> = Map(),  // Each one's name in `styles`.
 }
 
+// No name has two uses, among the rules' layers, the status layers and the review layer.
+pub spec fn Standard.is_unambiguous(self) -> Bool {
+  are_well_named(@status_layers, @rules, @status_lines, @review_layer)
+    and every rule in @rules { rule.target != @review_layer }
+}
+
 pub fn read_standard(text: Str) -> Standard {
+  claim if succeeds { result.is_unambiguous() }
+
   var layer_names = Names("layer"), styles = Map<Text, Style>(), review: Declaration? = none
   var suffixes = List<Text>(), rule_statements = List<Statement>(), status_lines = List<Rule>()
   var statuses = Map<Text, Declaration>()

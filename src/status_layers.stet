@@ -7,24 +7,87 @@ import ./syntax { InputError, quote }
 
 pub data StatusLayer { plain: Text, status: Text }
 
-fn StatusLayer.spelled_out(self) -> Text { @plain + @status }
-
 fn StatusLayer.describe(self) -> Text { "{quote(@plain)} with {quote(@status)}" }
 
-// A status layer that's declared keeps that spelling. Fails if a name would have two meanings.
+fn spelled_out(plain: Text, status: Text) -> Text {
+  claim result == plain + status
+
+  plain + status
+}
+
+// The name is the plain layer's followed by the status, though maybe in another case.
+pub spec fn spells(name: Text, plain: Text, status: Text) -> Bool {
+  opaque
+  spelled_out(plain, status) returns _ and name_key(spelled_out(plain, status)) == name_key(name)
+}
+
+// A status layer that's declared keeps that spelling.
+fn StatusLayer.name(self, declared: Names) -> Text {
+  claim spells(result, @plain, @status)
+
+  name = spelled_out(@plain, @status)
+  declared.get(name)?.name else name
+}
+
+// Each layer that a rule names has one for each status, whose name means nothing else.
+pub spec fn are_well_named(
+  layer_names: Map<StatusLayer, Text>,
+  rules: [Rule],
+  status_lines: [Rule],
+  review_layer: Text,
+) -> Bool {
+  (every rule in rules { has_each_status(layer_names, rule.target, status_lines) })
+    and every layer, name in layer_names {
+      spells(name, layer.plain, layer.status)
+        and name != review_layer
+        and (every rule in rules { rule.target != name })
+        and every other, other_name in layer_names {
+          if other != layer { other_name != name }
+        }
+    }
+}
+
+spec fn has_each_status(
+  layer_names: Map<StatusLayer, Text>,
+  plain: Text,
+  status_lines: [Rule],
+) -> Bool {
+  every line in status_lines { layer_names.has(StatusLayer { plain, status: line.target }) }
+}
+
+spec fn are_spelled_and_indexed(
+  layer_names: Map<StatusLayer, Text>,
+  by_key: Map<Text, StatusLayer>,
+) -> Bool {
+  every layer, name in layer_names {
+    spells(name, layer.plain, layer.status) and by_key.get(name_key(name)) == layer
+  }
+}
+
+// Fails if a name would have two meanings.
 pub fn name_status_layers(
   rules: [Rule],
   status_lines: [Rule],
   declared: Names,
   review: Declaration,
 ) -> Map<StatusLayer, Text> {
+  claim if succeeds { are_well_named(result, rules, status_lines, review.name) }
+
   var layer_names = Map<StatusLayer, Text>(), by_key = Map<Text, StatusLayer>()
-  for plain in Set.of(rules.map(rule => rule.target)) {
+  plain_layers = Set.of(rules.map(rule => rule.target))
+  for plain in plain_layers {
+    invariant are_spelled_and_indexed(layer_names, by_key)
+    invariant every rule in rules {
+      _rest.has(rule.target) or has_each_status(layer_names, rule.target, status_lines)
+    }
+
     for status_line in status_lines {
+      invariant are_spelled_and_indexed(layer_names, by_key)
+
       layer = StatusLayer { plain, status: status_line.target }
       if layer_names.has(layer) { continue }
 
-      name = declared.get(layer.spelled_out())?.name else layer.spelled_out()
+      name = layer.name(declared)
       if by_key.put(name_key(name), layer) is some(other) {
         message = "{quote(name)} would be both {other.describe()} and {layer.describe()}"
         fail InputError { line: status_line.line, message }
@@ -43,6 +106,8 @@ pub fn name_status_layers(
 }
 
 fn refuse_status_layer(subject: Str, name: Text, line: Int, by_key: Map<Text, StatusLayer>) {
+  claim fails == by_key.has(name_key(name))
+
   if by_key.get(name_key(name)) is some(layer) {
     message = "{subject} can't name the status layer {quote(name)}, which is {layer.describe()}"
     fail InputError { line, message }
