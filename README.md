@@ -2,7 +2,8 @@
 
 Remaps a drawing's layers onto a client's standard, so that every sheet still prints the same.
 Layers are merged where they can be, and split with the client's permitted suffixes where merging
-would change a sheet.
+would change a sheet. An object with a status, such as new or to demolish, gets the client's suffix
+for it.
 
     stet build -o tmp/relayer
     tmp/relayer example/casa.drawing --standard example/client.standard --out tmp/casa.drawing
@@ -67,6 +68,8 @@ no end marker. The report's first line says how many sheets were read.
     suffixes -A -B
     rule layer=PORTA*,JANELA* kind!=text -> A-DOOR
     rule kind=text -> A-ANNO
+    status layer=*-DEM -> -D
+    status layer=*-NOVA -> -N
 
 The standard's last line needs no line feed.
 
@@ -85,6 +88,26 @@ next one literal. A letter whose capital is two letters, as `ß`'s is `SS`, coun
 No rule outranks another. An object goes to the review layer if its rules name different layers, or
 if it has none.
 
+### Statuses
+A `status` line has conditions, as a rule does, and names a suffix that means something to the
+client. Those in `suffixes` are neutral, and only split. Several lines may name one status, and the
+first gives its spelling.
+
+- An object or an insert has the status lines that it matches. If it matches none, it takes its
+  insert's, through any depth, even if that insert goes to review. So in the example, the tag in the
+  door to demolish goes to A-ANNO-D. With no lines, it has no status.
+- If its lines agree, it goes to its rule's layer followed by the status, whatever the sheets show.
+- If they differ, it goes to the review layer, and they're listed under "Conflicting rules". But an
+  object that its rules send to review is listed for those alone. The review layer takes no status.
+
+Each layer that a rule names, followed by each status, is a *status layer*. It's one of the
+standard's layers, used or not, so a neutral suffix is skipped where it would spell one. It has its
+plain layer's style and comes after it, unless it's declared, as in `layer A-DOOR-D color=yellow`.
+It's split like any layer, with the neutral suffix last: A-DOOR-D, A-DOOR-D-A.
+
+A standard is refused if a status is also in `suffixes`, if a rule or the `review` line names a
+status layer, or if two status layers would have one name, as A with -B-D and A-B with -D do.
+
 ## What's proved
 The proofs start from the drawing and the standard as they were read, and cover every object at any
 depth of symbols. [src/placed.stet](src/placed.stet) says how an object prints, and
@@ -93,9 +116,11 @@ depth of symbols. [src/placed.stet](src/placed.stet) says how an object prints, 
 **Proved of the converted drawing,** before it's turned into text:
 - It has the same sheets and objects. Each object keeps its id, kind and geometry, is on the same
   sheets, and prints in the same color, line type and weight.
-- Each object is on the layer that its rules agree on, or on the review layer if they conflict or
-  none matches. Conditions hold as in the table above.
+- Each object is on the layer that its rules agree on, followed by its status if it has one, and
+  then by at most one neutral suffix. It's on the review layer if its rules conflict, none matches or
+  its status lines conflict. Conditions hold, and statuses are inherited, as described above.
 - Objects share a layer only if they're on the same sheets and were assigned to the same layer.
+  Outside review, they have the same status too.
 - Apart from layer 0, each layer is one of the standard's and has its style. Its name is plain or
   has a permitted suffix, or for the review layer a number, and a suffix never makes it spell
   another of the standard's layers.
@@ -107,9 +132,12 @@ passes a drawing that keeps all four rules above, and that no other text is save
 **Proved of the command:**
 - It loads the drawing and the standard from the files that were named, and parses all of each.
 - It saves nothing unless the drawing's file ends with a line feed, and a sheet was read from it.
+- It accepts no standard in which a status layer has the same name as another, as a rule's layer or
+  as the review layer.
 - Its only change to any file is one save of `--out`, after it has found that this is neither input.
 - After a run that saves the drawing and prints the report, it exits with 1 if some object has
-  conflicting rules or none, and otherwise with 0. Exit code 1 has no other cause.
+  conflicting rules, no rule or conflicting status lines, and otherwise with 0. Exit code 1 has no
+  other cause.
 - With exit code 2 or 3, it hasn't tried to save anything. It exits with 3 just when the conversion
   reports a shortage of suffixes.
 
@@ -117,6 +145,8 @@ passes a drawing that keeps all four rules above, and that no other text is save
 - That the files are read as described above, and how a pattern is compared with a name. Stet's
   libraries do the wildcards and ignore the case, and the proofs take their answers as given.
 - That a word without quotes that ends in `#` is refused, and a refused input's message and exit code.
+- Which style and place in the order a status layer gets, and that an unused one's name is kept free.
+- That a status that's also in `suffixes` is refused, and that a good standard isn't.
 - The report, including that each object on the review layer is listed.
 - That a drawing is refused only when its suffixes run out, and that a run ends without a crash.
 - That no layer is split without need, and which names layers and copies get.
@@ -132,7 +162,7 @@ A drawing of a million objects (73 MB) took about 10 seconds and 1.2 GB of memor
 kinds of drawing are much slower for their size, and no limit is set on them:
 - Nested symbols that each have a rule of their own are looked into once for each path, so that a
   conflict can list all its rules. 200 symbols, five deep, took 5 seconds and 370 MB. One rule that
-  lists them all takes no time.
+  lists them all takes no time. Status lines are treated the same way.
 - Each level of symbols can double the groups of objects that are on different sheets. With 18
   levels, it took 4 seconds and 500 MB to say that the suffixes ran out.
 - Time grows with the square of one symbol's copies, and 4,000 took 4 seconds.

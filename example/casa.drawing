@@ -2,6 +2,8 @@
 layer PAREDES color=white weight=0.50
 layer DIVISÓRIAS color=white weight=0.25
 layer PAREDES-DEMOLIR color=yellow linetype=dashed weight=0.50
+layer PAREDES-NOVAS color=white weight=0.50
+layer DIVISÓRIAS-NOVAS color=white weight=0.25
 layer PORTAS color=green
 layer PORTAS-DEMOLIR color=yellow linetype=dashed
 layer TEXTOS color=cyan
@@ -25,6 +27,8 @@ insert 14 PORTA layer=PORTAS-DEMOLIR : at 400,100 rotate 180
 object 15 text layer=TEXTOS : 100,200 "Cozinha"
 object 16 text layer=PAREDES : 300,-20 "Parede estrutural"
 object 17 spline layer=RASCUNHO : 0,0 50,80 120,30
+object 18 line layer=PAREDES-NOVAS : 500,0 500,400
+object 19 line layer=DIVISÓRIAS-NOVAS : 500,200 600,200
 
 sheet "Planta nova" hides=PAREDES-DEMOLIR,PORTAS-DEMOLIR,RASCUNHO
-sheet Demolição hides=RASCUNHO
+sheet Demolição hides=DIVISÓRIAS-NOVAS,RASCUNHO

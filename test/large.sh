@@ -48,3 +48,8 @@ awk 'BEGIN {
 }' > deep.drawing
 "$PROGRAM" deep.drawing -s large.standard -o deep.out > report
 [ "$(grep -c '^symbol' deep.out)" = 50001 ]
+
+# Only the outermost insert matches this status line, and the innermost line inherits its status.
+echo 'status symbol!=S49999 -> -D' >> large.standard
+"$PROGRAM" deep.drawing -s large.standard -o deep.out > report
+[ "$(grep '^layer' deep.out | cut -d' ' -f2 | tr '\n' ' ')" = '0 A0-D ' ]
