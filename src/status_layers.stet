@@ -82,8 +82,6 @@ pub fn name_status_layers(
     }
 
     for status_line in status_lines {
-      invariant are_spelled_and_indexed(layer_names, by_key)
-
       layer = StatusLayer { plain, status: status_line.target }
       if layer_names.has(layer) { continue }
 

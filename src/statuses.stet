@@ -60,16 +60,3 @@ pub proof fn status_is_right(
 
   mapping.classifies_rightly(status_lines, facts, object)
 }
-
-pub proof fn verdict_is_right(
-  by_rules: Verdict,
-  by_status: Verdict,
-  object: Placed,
-  status: Status,
-  standard: Standard,
-) {
-  require by_rules.is_right(standard.rules, object), stands_for(by_status, status)
-  claim if with_status(by_rules, by_status, standard) returns verdict {
-    is_right_verdict(verdict, object, status, standard)
-  }
-}

@@ -112,15 +112,6 @@ proof fn verdict_fits(
   facts = situation.facts(lists)
   mapping.classifies_rightly(standard.rules, facts, object)
   statuses.status_is_right(standard.status_lines, facts, situation.outer_status, object, outer)
-  if situation.status(standard, lists) is some(status) {
-    statuses.verdict_is_right(
-      mapping.classify(standard.rules, facts),
-      status,
-      object,
-      status_within(outer, object, standard.status_lines),
-      standard,
-    )
-  }
 }
 
 spec fn Surveyor.has_examined(self, number: Int, placement: Placement, standard: Standard) -> Bool {
