@@ -1,9 +1,10 @@
 # Notes
 
 ## Open questions
-- Should a neutral suffix that begins with a status be refused? With the status -D and the suffix
-  -D-1, walls that have no status may be split onto A-WALL-D-1, which the client could read as walls
-  to demolish. For now it's allowed, since it's not a status and doesn't spell a status layer.
+- Under `symbols unaccented`, what should become of two delivered symbols that would have one name,
+  such as SOFÁ and SOFA, or AVÔ and avó? Merging them would break rules 1 and 2, and writing both
+  rule 9. So for now one takes a number, as in SOFA_2, and the report lists it. Would you rather have
+  the drawing refused?
 
 ## Rules that must always hold
 1. Every sheet shows exactly the same objects after conversion.
@@ -20,6 +21,8 @@
 8. An export that stops in the middle of a line, or before its first sheet, is never converted.
 9. Any drawing that the program writes, it can read again, with the same names.
 10. Statuses make no difference to the drawing, report or exit code of a standard that has none.
+11. With `symbols unaccented`, no delivered symbol's name has an accent on a letter from A to Z.
+12. Without that line, no symbol is renamed, and the report has no "Renamed symbols".
 
 ## Other rules
 - The firm's line styles win. Where the client's layer would change how an object prints, the object
@@ -35,6 +38,7 @@
   in the order of the statuses' first lines.
 - Spaces at either end of a status are ignored when it's compared with another or with a suffix, but
   a layer's name keeps those of its first line. A conflict lists each line with that spelling too.
+- A neutral suffix may begin with a status, as -DIV and -D-1 do with -D, since the client chose both.
 - A rule that names an undeclared status layer is refused for naming a layer that isn't there.
 - A layer may get a name that can be read two ways. With the suffixes -EXT-A and -A, WALL-EXT-A may
   hold objects of WALL, though the client could take it for WALL-EXT's.
@@ -51,7 +55,15 @@
 - Symbols that the drawing never places are left out, and listed.
 - A symbol is copied when no version so far can serve an insert, so the same inserts can give two
   versions in one order and three in another.
-- A symbol's copies are named PORTA_2, PORTA_3 and so on, skipping names in use.
+- A symbol's copies are named PORTA_2, PORTA_3 and so on, skipping names in use, even by an unused
+  symbol. With `symbols unaccented`, those names count without their accents.
+- Where delivered symbols would share a name without accents, the one that never had any keeps it,
+  or else the first that's written. Each other takes the next free number, as a copy does, and its
+  own copies follow that name: SOFA_2, SOFA_2_2. An unused SOFA doesn't stop SOFÁ from becoming SOFA.
+- An accent is any visible mark that Unicode sets on a letter without taking space, so Ü, Å and Č
+  lose theirs too. One that stands by itself, such as ´ or ~, stays, and so does one on any other
+  letter, as in Ǿ or й.
+- `unaccented` is a keyword, like `symbols`, so it's refused in capitals.
 - Colors and line types are compared as names, so `1` isn't `red`. They're written in lower case.
 - Spaces at either end of a pattern are ignored, as in a name.
 - A standard has just one review layer, which no rule can name, and can't declare layer 0.
