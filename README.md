@@ -108,6 +108,10 @@ It's split like any layer, with the neutral suffix last: A-DOOR-D, A-DOOR-D-A.
 A standard is refused if a status is also in `suffixes`, if a rule or the `review` line names a
 status layer, or if two status layers would have one name, as A with -B-D and A-B with -D do.
 
+A neutral suffix may begin with a status, as -DIV does with -D. **But beware of one such as -D-1.**
+Walls that have no status may then be split onto A-WALL-D-1, which the client could read as walls to
+demolish.
+
 ## What's proved
 The proofs start from the drawing and the standard as they were read, and cover every object at any
 depth of symbols. [src/placed.stet](src/placed.stet) says how an object prints, and

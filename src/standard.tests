@@ -113,6 +113,10 @@ test "a status can't also be a neutral suffix" {
     == "3: -D is a status, so it can't also be in `suffixes`"
 }
 
+test "a neutral suffix may begin with a status" {
+  expect refusal("rule -> A\nstatus -> -D\nsuffixes -DIV -D-1") == "accepted"
+}
+
 test "neither a rule nor the review line can name a status layer" {
   expect refusal("rule -> A-D\nlayer a-d\nrule -> A\nstatus -> -D")
     == "3: a rule can't name the status layer a-d, which is A with -D"
