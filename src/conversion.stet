@@ -1,5 +1,4 @@
 // Builds the remapped drawing from a survey of the original.
-import unicode { name_key }
 import ./appearance { Appearance }
 import ./choices { Choices, Goal, reaches }
 import ./drawing { Content, Drawing, Object }
@@ -8,6 +7,7 @@ import ./layer_plan { group_of }
 import ./placed { Address, paper, placed_at, printed }
 import ./standard { Standard }
 import ./survey { Survey }
+import ./symbol_names { SymbolNames }
 
 part proofs/conversion
 
@@ -29,7 +29,7 @@ pub fn convert(original: Drawing, survey: Survey, standard: Standard) -> Convers
 
   proof members_come_first(original, survey, standard)
   var conversion = plan_layers(original, survey, standard)
-  conversion.convert_symbols(original, survey)
+  conversion.convert_symbols(original, survey, standard)
 
   outer = appearance.top_level(original.sheets.size)
   conversion.drawing.objects = List.filled_by(original.objects.size, index => {
@@ -70,20 +70,17 @@ fn plan_layers(original: Drawing, survey: Survey, standard: Standard) -> Convers
 }
 
 // Inner symbols come first, so an insert's version is settled before the insert is written.
-fn Conversion.convert_symbols(edit self, original: Drawing, survey: Survey) {
+fn Conversion.convert_symbols(edit self, original: Drawing, survey: Survey, standard: Standard) {
   proved require has_members_first(survey, original), @has_no_symbols_yet(survey)
   claim @keeps_plan(old self)
   claim every number in 0..survey.placements.size { @has_settled(number, original, survey) }
 
   inserts_of = inserts_by_symbol(survey)
-  var names = SymbolNames.of(original)
+  var names =
+    SymbolNames(original.symbols.keys(), inserts_of.keys(), standard.wants_unaccented_symbols)
   for done in 0..original.symbols.size {
     invariant @keeps_plan(old self)
-    invariant names.cover(original) and names.cover(@drawing)
-    invariant every name, _ in @drawing.symbols {
-      if original.symbols.position(name) is some(at) { at < done }
-    }
-
+    invariant names.cover(@drawing)
     invariant every number, placement in survey.placements {
       if original.is_before(placement.content, done) { @has_settled(number, original, survey) }
     }
@@ -179,13 +176,10 @@ fn Conversion.add_versions(
   edit names: SymbolNames,
 ) {
   proved require are_apart(inserts, survey)
-  proved require not @drawing.symbols.has(symbol), names.has(symbol), names.cover(@drawing)
+  proved require names.cover(@drawing)
   claim @only_changes(inserts, old self)
   claim every insert in inserts { @has_defined(insert, members, survey) }
-  claim names.extend(old names) and names.cover(@drawing)
-  claim every name, _ in @drawing.symbols {
-    name == symbol or (old @drawing.symbols).has(name) or not (old names).has(name)
-  }
+  claim names.cover(@drawing)
 
   versions = @plan_versions(members, inserts, survey)
   for index, version in versions {
@@ -195,14 +189,14 @@ fn Conversion.add_versions(
       every insert in versions[at].inserts { @has_defined(insert, members, survey) }
     }
 
-    invariant names.extend(old names) and names.cover(@drawing)
-    invariant every name, _ in @drawing.symbols {
-      (name == symbol and index > 0)
-        or (old @drawing.symbols).has(name)
-        or not (old names).has(name)
+    invariant names.cover(@drawing)
+
+    name = if index == 0 {
+      names.give_first(symbol)
+    } else {
+      names.give_numbered(@versions[symbol][0])
     }
 
-    name = if index == 0 { symbol } else { names.reserve(symbol, index + 1) }
     @add_version(name, members, version, proof_only(survey))
     @versions[symbol].push(name)
   }
@@ -224,21 +218,4 @@ fn Conversion.add_version(
   @drawing.symbols[name] =
     List.filled_by(members.size, at => version.members[at].rewrite(members[at]))
   for insert in version.inserts { @outcomes[insert].content = :insert(name) }
-}
-
-type SymbolNames { keys: Set<Text> }
-
-fn SymbolNames.of(drawing: Drawing) -> SymbolNames {
-  claim result.cover(drawing)
-
-  SymbolNames { keys: Set.of(drawing.symbols.keys().map(name => name_key(name))) }
-}
-
-// Returns a name for a copy of a symbol that no other symbol has.
-fn SymbolNames.reserve(edit self, symbol: Str, first_number: Int) -> Text {
-  claim not (old self).has(result) and @has(result) and @extend(old self)
-
-  var number = first_number
-  while not @keys.add(name_key("{symbol}_{number}")) { number += 1 }
-  "{symbol}_{number}"
 }

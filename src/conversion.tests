@@ -12,10 +12,10 @@ const client = """
   """
 
 // Returns the lines of the converted drawing, without its layers and sheets.
-fn converted(text: Str) -> Text {
+fn converted(text: Str, standard_text: Str = client) -> Text {
   layers = "layer Old color=red\nlayer New color=red\nlayer Blue color=blue\nsheet S hides=Old\n"
   original = read_drawing(layers + text + "\n")
-  standard = read_standard(client)
+  standard = read_standard(standard_text)
   drawing = convert(original, survey.survey_drawing(original, standard), standard).drawing
   lines = write_drawing(drawing).lines().map(line => line.trim())
   lines
@@ -82,4 +82,61 @@ test "a symbol is copied when its objects need different layers, and so are thos
       insert 2 Door_2 layer=DOOR-A :
       insert 3 Door layer=DOOR :
       """
+}
+
+const unaccented_client = client + "\nsymbols unaccented"
+
+test "a symbol and its copies are written and inserted without accents" {
+  text = """
+    symbol Maçaneta
+      object é text layer=0 : "Maçaneta"
+    end
+    symbol PORTÃO
+      insert 1 MAÇANETA layer=0 :
+    end
+    insert 1 portão layer=New :
+    insert 2 portão layer=Old :
+    """
+  expect converted(text, unaccented_client) == """
+    symbol Macaneta
+    object é text layer=TEXT : "Maçaneta"
+    end
+    symbol Macaneta_2
+    object é text layer=TEXT-A : "Maçaneta"
+    end
+    symbol PORTAO
+    insert 1 Macaneta layer=0 :
+    end
+    symbol PORTAO_2
+    insert 1 Macaneta_2 layer=0 :
+    end
+    insert 1 PORTAO layer=DOOR :
+    insert 2 PORTAO_2 layer=DOOR-A :
+    """
+}
+
+test "symbols that differ only in accents stay apart, even if one is inside the other" {
+  text = """
+    symbol SOFÁ
+      object 1 line layer=0 : a
+    end
+    symbol Sofa
+      insert 1 SOFÁ layer=0 : b
+    end
+    insert 1 Sofa layer=New :
+    """
+  expect converted(text, unaccented_client) == """
+    symbol SOFA_2
+    object 1 line layer=0 : a
+    end
+    symbol Sofa
+    insert 1 SOFA_2 layer=0 : b
+    end
+    insert 1 Sofa layer=DOOR :
+    """
+}
+
+test "an unused symbol doesn't keep another from its name without accents" {
+  text = "symbol SOFA\nend\nsymbol SOFÁ\nend\ninsert 1 SOFÁ layer=New :"
+  expect converted(text, unaccented_client) == "symbol SOFA\nend\ninsert 1 SOFA layer=DOOR :"
 }

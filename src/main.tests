@@ -59,7 +59,7 @@ test "bad input is named, and nothing is written" with scenarios {
       == CommandResult { exit_code: 2, stderr: "relayer: \"x\": no such file or folder\n" }
     expect run_command("client -s plan -o new") == CommandResult {
       exit_code: 2,
-      stderr: "relayer: plan:2: expected layer, review, suffixes, rule or status\n",
+      stderr: "relayer: plan:2: expected layer, review, suffixes, rule, status or symbols\n",
     }
 
     write_file("plan", [0xe7])

@@ -14,6 +14,7 @@ pub data Standard {
   rules: List<Rule>,
   status_lines: List<Rule> = [],                  // Each one's target is its status.
   status_layers: Map<StatusLayer, Text> = Map(),  // Each one's name in `styles`.
+  wants_unaccented_symbols: Bool = false,
 }
 
 // No name has two uses, among the rules' layers, the status layers and the review layer.
@@ -27,7 +28,7 @@ pub fn read_standard(text: Str) -> Standard {
 
   var layer_names = Names("layer"), styles = Map<Text, Style>(), review: Declaration? = none
   var suffixes = List<Text>(), rule_statements = List<Statement>(), status_lines = List<Rule>()
-  var statuses = Map<Text, Declaration>()
+  var statuses = Map<Text, Declaration>(), wants_unaccented_symbols = false
   each_statement(text, statement => match statement.keyword {
     "layer" | "review" => {
       statement.check_form("{statement.keyword} NAME [STYLE]", 1, ["color", "linetype", "weight"])
@@ -48,7 +49,12 @@ pub fn read_standard(text: Str) -> Standard {
     }
     "rule" => rule_statements.push(statement)
     "status" => status_lines.push(read_status_line(statement, edit statuses))
-    else => fail statement.error("expected layer, review, suffixes, rule or status")
+    "symbols" => {
+      statement.check_form("symbols unaccented", 1, [])
+      if statement.words[0] != "unaccented" { fail statement.error("expected: symbols unaccented") }
+      wants_unaccented_symbols = true
+    }
+    else => fail statement.error("expected layer, review, suffixes, rule, status or symbols")
   })
 
   review_layer = review else fail InputError { line: 1, message: "a `review NAME` line is needed" }
@@ -62,6 +68,7 @@ pub fn read_standard(text: Str) -> Standard {
     rules,
     status_lines,
     status_layers: status_names,
+    wants_unaccented_symbols,
   }
 }
 

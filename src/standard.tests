@@ -32,7 +32,7 @@ fn refusal(last_line: Str) -> Text {
 
 test "a standard that can't be followed is refused" {
   expect read_standard("layer A") fails InputError { .. }
-  expect refusal("sheet S") == "3: expected layer, review, suffixes, rule or status"
+  expect refusal("sheet S") == "3: expected layer, review, suffixes, rule, status or symbols"
   expect refusal("layer r") == "3: layer r is already declared on line 2"
   expect refusal("layer 0") == "3: layer 0 is kept for objects that inherit their layer"
   expect refusal("review S") == "3: there can only be one review layer"
@@ -136,4 +136,18 @@ test "a layer that no rule names has no status layers" {
   expect refusal("layer A-D\nrule -> A-D\nstatus -> -D") == "accepted"
   expect refusal("layer R-D\nrule -> R-D\nstatus -> -D") == "accepted"
   expect refusal("layer A-B\nrule -> A\nstatus -> -B-D\nstatus -> -D") == "accepted"
+}
+
+test "a standard may ask for unaccented symbols, any number of times" {
+  count = each(0..3)
+  standard = read_standard("review R" + "\nsymbols unaccented # for the checker".repeat(count))
+  expect standard.wants_unaccented_symbols == (count > 0)
+}
+
+test "any other symbols line is refused" {
+  rest =
+    each("", "uppercase", "UNACCENTED", "unaccented unaccented", "unaccented=no", "unaccented :")
+  expect refusal("symbols {rest}") == "3: expected: symbols unaccented"
+  expect refusal("symbols unaccented\nsymbols {rest}") == "4: expected: symbols unaccented"
+  expect refusal("symbols unaccented layer=A") == "3: symbols doesn't take layer="
 }

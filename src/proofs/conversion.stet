@@ -137,21 +137,6 @@ spec fn Conversion.has_settled(self, number: Int, original: Drawing, survey: Sur
   }
 }
 
-spec fn SymbolNames.has(self, name: Text) -> Bool {
-  opaque
-  name_key(name) returns _ and @keys.has(name_key(name))
-}
-
-spec fn SymbolNames.extend(self, earlier: SymbolNames) -> Bool {
-  every name: Text {
-    if earlier.has(name) { @has(name) }
-  }
-}
-
-spec fn SymbolNames.cover(self, drawing: Drawing) -> Bool {
-  every name, _ in drawing.symbols { @has(name) }
-}
-
 // None of these inserts lies directly in another.
 spec fn are_apart(inserts: [Int], survey: Survey) -> Bool {
   every insert in inserts {
