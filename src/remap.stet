@@ -46,7 +46,7 @@ fn prepare(original: Drawing, surveyed: Survey, standard: Standard) -> Delivery 
 
   Delivery {
     text: write_drawing(converted.drawing),
-    report: report.write_report(original, surveyed, converted),
+    report: report.write_report(original, surveyed, standard, converted),
     needs_review: surveyed.placements.any(placement => placement.verdict is not :mapped(_)),
   }
 }

@@ -24,7 +24,12 @@ type Report {
   overrides: Findings = Map(),
 }
 
-pub fn write_report(original: Drawing, survey: Survey, conversion: Conversion) -> Text {
+pub fn write_report(
+  original: Drawing,
+  survey: Survey,
+  standard: Standard,
+  conversion: Conversion,
+) -> Text {
   var report = Report { original, survey, conversion }
   report.note_objects("", original.objects, conversion.drawing.objects, survey.top_level)
   for number, placement in survey.placements {
@@ -43,7 +48,7 @@ pub fn write_report(original: Drawing, survey: Survey, conversion: Conversion) -
     if versions.is_empty() { [quote(symbol)] } else { none }
   })
 
-  sections = [
+  var sections: List<Text> = [
     table_section("Layers", ["LAYER", "FROM", "HIDDEN ON"], report.layer_rows()),
     findings_section("Conflicting rules", report.conflicts),
     findings_section("Unclassified objects", report.unclassified),
@@ -55,6 +60,12 @@ pub fn write_report(original: Drawing, survey: Survey, conversion: Conversion) -
     ),
     table_section("Unused symbols, left out", ["SYMBOL"], unused),
   ]
+  if standard.wants_unaccented_symbols {
+    sections.push(
+      table_section("Renamed symbols", ["SYMBOL", "DELIVERED AS"], report.renamed_rows())
+    )
+  }
+
   sheets = original.sheets.size.with_noun("sheet", "sheets")
   "Checked {sheets}: the same objects, geometry and styles as before.\n\n" + sections.join("\n")
 }
@@ -213,6 +224,13 @@ fn Report.version_rows(self) -> List<Row> {
   }
 
   rows
+}
+
+fn Report.renamed_rows(self) -> List<Row> {
+  @conversion.versions.filter_map((symbol, versions) => {
+    delivered = try versions.first()
+    if delivered != symbol { [quote(symbol), quote(delivered)] } else { none }
+  })
 }
 
 // Says which objects can't share a layer, for each layer that ran out of suffixes.

@@ -18,7 +18,7 @@ fn report_of(drawing_text: Str, suffixes: Str) -> Text {
     return explain_shortage(unnamed, original, found, standard)
   }
 
-  write_report(original, found, converted)
+  write_report(original, found, standard, converted)
 }
 
 const busy_drawing = """
