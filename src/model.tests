@@ -180,3 +180,13 @@ pub fn capitals(name: Str) -> Text {
   for (small, capital, _) in accents { text = text.replace(small, capital) }
   text
 }
+
+pub fn unaccented(name: Str) -> Text {
+  var text: Text = name
+  for (small, capital, apart) in accents {
+    letter = apart[..1]
+    text = text.replace(small, letter).replace(apart, letter).replace(capital, letter.upper_ascii())
+  }
+
+  text
+}

@@ -1,6 +1,6 @@
-// Works out from the model all that a report has to say. It may say that in any order, but has to
-// say each thing once, and nothing else.
-import ./model { Flat, Model, capitals, properties, quoted, split_outside_quotes }
+// Works out from the model all that a report has to say. Apart from the renamed symbols, it may say
+// that in any order, but has to say each thing once, and nothing else.
+import ./model { Flat, Model, capitals, properties, quoted, split_outside_quotes, unaccented }
 import ./samples { Sample, review, targets_of }
 
 // One thing that a report says: a section's title, and then a table's cells, or a finding and an
@@ -19,11 +19,18 @@ const titles: List<Text> = [
 pub fn check_report(sample: Sample, converted: Model, report: Str) {
   sections = report.split_text("\n\n").list()
   expect sections[0] == "Checked 3 sheets: the same objects, geometry and styles as before."
-  expect sections[1..].map(section => Text(section.cut(':').0)) == titles
+  expect sections[1..].map(section => Text(section.cut(':').0))
+    == titles + (if sample.is_unaccented { ["Renamed symbols"] } else { [] })
 
-  expected = Set.of(object_entries(sample, converted) + symbol_entries(sample.model(), converted))
+  expected = Set.of(object_entries(sample, converted) + symbol_entries(sample, converted))
   expect sections[1..].flat_map(section => read_section(section)).sorted()
     == expected.keys().sorted()
+
+  if sample.is_unaccented {
+    renamed = read_section(sections[sections.size - 1]).map(entry => entry[2])
+    written = converted.symbols.keys().map(name => quoted(name))
+    expect renamed == written.filter(name => renamed.has(name))
+  }
 }
 
 fn object_entries(sample: Sample, converted: Model) -> List<Entry> {
@@ -84,11 +91,58 @@ fn overrides_of(was: Flat, now: Flat, layer_style: [Text]) -> List<Text> {
   overrides
 }
 
-// Also checks that the new drawing has just these symbols, named as NOTES.md says.
-fn symbol_entries(original: Model, converted: Model) -> List<Entry> {
+fn wanted_name(sample: Sample, symbol: Text) -> Text {
+  if sample.is_unaccented { unaccented(symbol) } else { symbol }
+}
+
+// Checks that the new drawing has just the placed symbols, named as NOTES.md says, and returns the
+// name of each one's first version.
+fn check_symbol_names(sample: Sample, converted: Model) -> Map<Text, Text> {
+  original = sample.model()
+  after = converted.flatten()
+  var sources = Map<Text, Text>()
+  for index, was in original.flatten() {
+    if not was.item.is_insert { continue }
+    expect sources.get_or_insert(after[index].item.name, was.item.name) == was.item.name
+  }
+
+  expect converted.symbols.keys().sorted() == sources.keys().sorted()
+
+  in_use = original.symbols.keys().map(symbol => wanted_name(sample, symbol))
+  var first_names = Map<Text, Text>(), written = List<Text>()
+  for name, _ in converted.symbols {
+    symbol = sources[name]
+    others = sources.values().filter(other => other != symbol)
+    base = first_names.get(symbol) else wanted_name(sample, symbol)
+    if has_name(written + others, base) {
+      numbered = List.filled_by(written.size + in_use.size, n => "{base}_{n + 2}")
+      expect name == numbered.first_where(each => not has_name(written + in_use, each))
+    } else {
+      expect name == base
+    }
+
+    written.push(name)
+    if not first_names.has(symbol) { first_names[symbol] = name }
+  }
+
+  first_names
+}
+
+fn has_name(names: [Text], name: Text) -> Bool {
+  names.map(other => capitals(other)).has(capitals(name))
+}
+
+fn symbol_entries(sample: Sample, converted: Model) -> List<Entry> {
+  original = sample.model()
   before = original.flatten()
   after = converted.flatten()
-  var entries = List<Entry>(), delivered = List<Text>()
+  var entries = List<Entry>()
+  for symbol, name in check_symbol_names(sample, converted) {
+    if name != symbol {
+      entries.push(["Renamed symbols", quoted(symbol), quoted(name)])
+    }
+  }
+
   for symbol, _ in original.symbols {
     var inserts = List<Flat>()
     for index, was in before {
@@ -96,13 +150,6 @@ fn symbol_entries(original: Model, converted: Model) -> List<Entry> {
     }
 
     versions = Set.of(inserts.map(insert => insert.item.name))
-    copies = List.filled_by(versions.size + 1, n => "{symbol}_{n + 2}").filter(name => {
-      not original.symbols.any((other, _) => capitals(other) == capitals(name))
-    })
-
-    expect versions == Set.of(([symbol] + copies)[..versions.size])
-    delivered.extend(versions.keys())
-
     if inserts.is_empty() { entries.push(["Unused symbols, left out", quoted(symbol)]) }
     if versions.size < 2 { continue }
     for insert in inserts {
@@ -115,7 +162,6 @@ fn symbol_entries(original: Model, converted: Model) -> List<Entry> {
     }
   }
 
-  expect converted.symbols.keys().sorted() == delivered.sorted()
   entries
 }
 
@@ -129,7 +175,8 @@ fn read_section(section: Str) -> List<Entry> {
     cells: List<Text> =
       line.split_text("  ").filter(cell => not cell.is_blank()).map(cell => cell.trim())
     match title {
-      "Layers" | "Duplicated symbols" | "Unused symbols, left out" if at == 0 => {}
+      "Layers" | "Duplicated symbols" | "Unused symbols, left out" | "Renamed symbols"
+        if at == 0 => {}
       "Layers" => {
         if cells.size == 1 { heading[1] = cells[0] } else { heading = cells }
         entries.push([title] + heading)
@@ -137,7 +184,7 @@ fn read_section(section: Str) -> List<Entry> {
       "Duplicated symbols" => for layer in split_outside_quotes(cells[2], ',') {
         entries.push([title, cells[0], cells[1], layer.trim()])
       }
-      "Unused symbols, left out" => entries.push([title] + cells)
+      "Unused symbols, left out" | "Renamed symbols" => entries.push([title] + cells)
       else => if line.starts_with("    ") {
         for label in split_outside_quotes(line.trim(), ' ') {
           entries.push([title] + heading + [label])

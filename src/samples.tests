@@ -22,6 +22,9 @@ table SampleSettings | values: [Str; 3] {
 // From the innermost. The second has the name of the first one's copy, and so has the last, which
 // is never placed, of the third one's.
 const symbols: List<Text> = ["Maçaneta", "MAÇANETA_2", `Porta 3/4"`, `porta 3/4"_2`]
+
+// Without accents, each has the name of one of those. No rule's pattern matches them.
+const lookalikes: List<Text> = ["MACANETA", "mãcane\u{301}ta", "macaneta_2", `Portã 3/4"`]
 const ids: List<Text> = ["a", "A", `#1: "é"`, "Maçaneta/a", "end"]
 const sheets: List<Text> = ["Demolição#", "Escala 1:50", "Térreo"]
 
@@ -99,6 +102,8 @@ pub type Sample {
   rules: List<SampleRule>,
   status_lines: List<SampleStatusLine> = [],
   declares_layer_zero: Bool,
+  has_lookalikes: Bool,
+  pub is_unaccented: Bool,
   pub spelling: u64,
 }
 
@@ -112,6 +117,8 @@ pub fn busy_sample(seed: u64) -> Sample {
     sheets: [[hidden[0]], [hidden[1]], [hidden[2]]],
     rules: rng.sample(SampleRule.all, 1 + Int(seed % 3)),
     declares_layer_zero: rng.chance(0.5),
+    has_lookalikes: rng.chance(0.5),
+    is_unaccented: rng.chance(0.5),
     spelling: seed,
   }
 
@@ -132,6 +139,12 @@ pub fn busy_sample(seed: u64) -> Sample {
 
 pub fn Sample.without_statuses(self) -> Sample { Sample { ..self, status_lines: [] } }
 
+fn Sample.symbols(self) -> List<Text> {
+  if not @has_lookalikes { return symbols }
+  var rng = random.new(@spelling)
+  rng.sample(symbols + lookalikes, symbols.size)
+}
+
 pub fn pick<T: Copy>(edit rng: random.Rng, items: [T]) -> T { items[rng.below(items.size)] }
 
 pub fn Sample.model(self) -> Model {
@@ -141,7 +154,7 @@ pub fn Sample.model(self) -> Model {
   }
 
   if not @declares_layer_zero { model.layers["0"] = defaults }
-  for level, name in symbols { model.symbols[name] = @items_at(level) }
+  for level, name in @symbols() { model.symbols[name] = @items_at(level) }
   for at, hidden in @sheets {
     model.sheets.push(Sheet { name: sheets[at], hides: hidden.map(layer => layer.text) })
   }
@@ -150,18 +163,19 @@ pub fn Sample.model(self) -> Model {
 }
 
 fn Sample.items_at(self, level: Int) -> List<Item> {
+  names = @symbols()
   List.filled_by(@levels[level].size, index => {
     object = @levels[level][index]
     name: Text = match object.content {
-      :insert_next if level > 0 => symbols[level - 1]
-      :insert_innermost if level > 0 => symbols[0]
+      :insert_next if level > 0 => names[level - 1]
+      :insert_innermost if level > 0 => names[0]
       :text => "Text"
       else => "linha reta"
     }
 
     Item {
       id: ids[index],
-      is_insert: symbols.has(name),
+      is_insert: names.has(name),
       name,
       layer: object.layer.text,
       settings: object.settings.values.map(value => Text(value)),
@@ -193,6 +207,7 @@ pub fn Sample.standard_text(self, suffixes: [Text]) -> Text {
     text += typist.layer(if name == review { "review" } else { "layer" }, name, style) + "\n"
   }
 
+  if @is_unaccented { text += "symbols unaccented\n" }
   text + "suffixes " + suffixes.map(suffix => typist.exact(suffix)).join(" ")
 }
 
