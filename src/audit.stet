@@ -1,11 +1,12 @@
 // Checks a new drawing against the original and the client's standard. It knows nothing of how one
 // was made from the other, since the survey only describes the original.
 import unicode { name_key }
+import ./accents { without_accents }
 import ./appearance { Appearance, appearance_of }
 import ./drawing { Drawing, Object, layer_zero }
 import ./guarantees {
-  assigned_layer, has_only_client_layers, is_faithful, is_name_for, is_numbered, is_same_kind,
-  look_alike,
+  assigned_layer, has_acceptable_symbols, has_only_client_layers, is_faithful, is_name_for,
+  is_numbered, is_same_kind, look_alike,
 }
 import ./layer_plan { Group, group_of }
 import ./placed { Address, paper, placed_at, printed }
@@ -24,6 +25,7 @@ pub type Difference =
   | wrong_layer(name: Text)
   | layer_style(name: Text)
   | unused_layer(name: Text)
+  | accented_symbol(name: Text)
 
 // An insert, as it is in each drawing.
 data InsertPair { symbol: Text, placement: Int, new_symbol: Text, new_outer: Appearance }
@@ -66,6 +68,7 @@ pub fn check_conversion(original: Drawing, survey: Survey, standard: Standard, c
   }
 
   check_layers(converted, audit.group_by_layer, standard)
+  check_symbols(converted, standard)
   proof audit_is_complete(audit, original)
 }
 
@@ -163,4 +166,13 @@ fn has_permitted_suffix(name: Text, base: Text, standard: Standard) -> Bool {
   is_number =
     suffix.size > 1 and suffix[0] == '-' and suffix.bytes[1..].all(byte => byte.is_digit())
   standard.suffixes.has(suffix) or (base == standard.review_layer and is_number)
+}
+
+fn check_symbols(converted: Drawing, standard: Standard) {
+  claim if succeeds { has_acceptable_symbols(converted, standard) }
+
+  if not standard.wants_unaccented_symbols { return }
+  for name, _ in converted.symbols {
+    if without_accents(name) != name { fail Difference.accented_symbol(name) }
+  }
 }

@@ -58,10 +58,10 @@ const delivered = """
 
   """
 
-fn check_edit(from: Str, to: Str) {
+fn check_edit(from: Str, to: Str, standard_text: Str = client) {
   expect delivered.contains(from)
   drawing = read_drawing(original)
-  standard = read_standard(client)
+  standard = read_standard(standard_text)
   edited = read_drawing(delivered.replace(from, to))
   check_conversion(drawing, survey_drawing(drawing, standard), standard, edited)
 }
@@ -71,6 +71,14 @@ test "suffixes and symbols' names are free, and so is where a style comes from" 
   check_edit("CHECK", each("CHECK-A", "CHECK-12"))
   check_edit("Inner", "Renamed")
   check_edit("layer=0", "layer=DOOR color=byblock linetype=dashed")
+}
+
+test "an accent in a symbol's name is found, if the standard wants none" {
+  name = each("Fogão", "Foga\u{303}o")
+  strict = client + "\nsymbols unaccented"
+  expect check_edit("Inner", name, strict) fails Difference.accented_symbol(_)
+  check_edit("Inner", name)
+  check_edit("Inner", "Ø50nº2", strict)
 }
 
 test "any change to what's printed is found, at any depth" {

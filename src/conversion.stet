@@ -2,7 +2,10 @@
 import ./appearance { Appearance }
 import ./choices { Choices, Goal, reaches }
 import ./drawing { Content, Drawing, Object }
-import ./guarantees { assigned_layer, has_only_client_layers, is_faithful, is_name_for, look_alike }
+import ./guarantees {
+  assigned_layer, has_acceptable_symbols, has_only_client_layers, is_faithful, is_name_for,
+  look_alike,
+}
 import ./layer_plan { group_of }
 import ./placed { Address, paper, placed_at, printed }
 import ./standard { Standard }
@@ -73,6 +76,7 @@ fn plan_layers(original: Drawing, survey: Survey, standard: Standard) -> Convers
 fn Conversion.convert_symbols(edit self, original: Drawing, survey: Survey, standard: Standard) {
   proved require has_members_first(survey, original), @has_no_symbols_yet(survey)
   claim @keeps_plan(old self)
+  claim has_acceptable_symbols(@drawing, standard)
   claim every number in 0..survey.placements.size { @has_settled(number, original, survey) }
 
   inserts_of = inserts_by_symbol(survey)
@@ -181,6 +185,7 @@ fn Conversion.add_versions(
   claim every insert in inserts { @has_defined(insert, members, survey) }
   claim names.cover(@drawing)
 
+  first_name = names.give_first(symbol)
   versions = @plan_versions(members, inserts, survey)
   for index, version in versions {
     invariant @only_changes(inserts, old self)
@@ -189,14 +194,10 @@ fn Conversion.add_versions(
       every insert in versions[at].inserts { @has_defined(insert, members, survey) }
     }
 
-    invariant names.cover(@drawing)
+    invariant names.cover(@drawing) and names.has_given(first_name)
+    invariant if index == 0 { not @drawing.symbols.has(first_name) }
 
-    name = if index == 0 {
-      names.give_first(symbol)
-    } else {
-      names.give_numbered(@versions[symbol][0])
-    }
-
+    name = if index == 0 { first_name } else { names.give_numbered(first_name) }
     @add_version(name, members, version, proof_only(survey))
     @versions[symbol].push(name)
   }

@@ -1,6 +1,7 @@
-// Rules 1 to 6 of NOTES.md, stated of every object of the flattened drawings. They leave out that
-// objects for review are listed, which is about the report.
+// Rules 1 to 6 of NOTES.md, stated of every object of the flattened drawings, and rule 11. They
+// leave out that objects for review are listed, which is about the report.
 import unicode { name_key }
+import ./accents { is_unaccented }
 import ./drawing { Content, Drawing }
 import ./mapping { Rule }
 import ./placed { Address, Placed, placed_at }
@@ -13,6 +14,7 @@ pub spec fn is_faithful(original: Drawing, standard: Standard, converted: Drawin
     and follows_the_rules(original, standard, converted)
     and keeps_groups_apart(original, standard, converted)
     and has_only_client_layers(converted, standard)
+    and has_acceptable_symbols(converted, standard)
 }
 
 // Rules 1 to 3: no object is lost, added or moved, and each prints as it did on every sheet.
@@ -175,4 +177,11 @@ pub spec fn is_numbered(name: [u8], base: [u8]) -> Bool {
     and name[..base.size] == base
     and name[base.size] == '-'
     and every at in base.size + 1..name.size { name[at] is '0'..='9' }
+}
+
+// Rule 11: if the standard asks, no symbol's name has an accent on a letter from A to Z.
+pub spec fn has_acceptable_symbols(converted: Drawing, standard: Standard) -> Bool {
+  if standard.wants_unaccented_symbols {
+    every name, _ in converted.symbols { is_unaccented(name) }
+  }
 }

@@ -97,6 +97,7 @@ proof fn audit_is_complete(audit: Audit, original: Drawing) {
   }
 
   require has_only_client_layers(audit.converted, audit.standard)
+  require has_acceptable_symbols(audit.converted, audit.standard)
   claim is_faithful(original, audit.standard, audit.converted)
 
   prove every address: Address { audit.covers(original, address) } by {

@@ -185,6 +185,7 @@ spec fn Conversion.has_finished(
     and not standard.styles.has("0")
     and not standard.styles.has("")
     and @is_planned(survey, standard)
+    and has_acceptable_symbols(@drawing, standard)
     and @drawing.sheets == original.sheets
     and @has_written_all(@drawing.objects, original.objects, survey.top_level, paper(original))
     and every number in 0..survey.placements.size { @has_settled(number, original, survey) }
