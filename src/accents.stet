@@ -31,12 +31,8 @@ pub fn without_accents(name: Str) -> Text {
 
     if is_on_letter and is_accent(c) { continue }
     kept = unaccented_letter(c) else c
-    spec before = plain.chars.remaining()
     plain.push_char(kept)
-    prove plain.chars.remaining() == before + [kept]
-    prove unaccented_letter(kept) is none
     proof ascii_is_plain(kept)
-    proof one_more(before, kept)
     if not is_attached(kept) { is_on_letter = is_a_to_z(kept) }
   }
 
@@ -73,12 +69,8 @@ pub proof fn ascii_adds_no_accent(name: Str, longer: Str) {
     last = longer.size - 1
     ascii_adds_no_accent(name, longer[..last])
     utf8_chars_cut(longer, last)
-    utf8_push(longer[..last], longer[last])
-    prove utf8_chars(longer) == utf8_chars(longer[..last]) + [Int(longer[last])]
     chars_follow_codes(longer[..last], Char(longer[last]), longer)
-    one_more(longer[..last].chars.remaining(), Char(longer[last]))
     ascii_is_plain(Char(longer[last]))
-    prove longer.chars.remaining() == longer[..last].chars.remaining() + [Char(longer[last])]
   }
 }
 
@@ -89,11 +81,4 @@ proof fn chars_follow_codes(name: Str, c: Char, longer: Str) {
 
 proof fn ascii_is_plain(c: Char) {
   claim if Int(c) < 128 { not is_accent(c) and unaccented_letter(c) is none }
-}
-
-proof fn one_more(before: [Char], c: Char) {
-  claim are_unaccented(before + [c])
-    == (are_unaccented(before)
-      and unaccented_letter(c) is none
-      and not (ends_on_letter(before) and is_accent(c)))
 }
