@@ -112,6 +112,25 @@ A neutral suffix may begin with a status, as -DIV does with -D. **But beware of 
 Walls that have no status may then be split onto A-WALL-D-1, which the client could read as walls to
 demolish.
 
+### Symbols without accents
+For a client that rejects accents in symbols' names, add this line to the standard. Repeating it is
+harmless, and any other line that begins with `symbols` is refused.
+
+    symbols unaccented
+
+- Each symbol is written and inserted under its name without accents. The letters A to Z lose any
+  accent, cedilla or tilde, even one that's exported as a separate character, and keep their case:
+  MAÇANETA becomes MACANETA, and Fogão becomes Fogao. All other characters stay, such as º, ² and Ø.
+- Copies follow the new name, as in MACANETA_2.
+- `symbol=` conditions still match your own names, accents and all.
+- The report has the new names in its lists of objects and under VERSION, and yours under SYMBOL and
+  after "insert of". It ends with "Renamed symbols", which has a row for each delivered symbol whose
+  name changed, in the order that they're written, and none for further copies.
+
+**Two symbols are never merged.** If the drawing places both SOFÁ and SOFA, then SOFA keeps its name,
+and SOFÁ takes the next free number, as in SOFA_2. Of AVÔ and AVÓ, the first that's written becomes
+AVO. "Renamed symbols" says which is which.
+
 ## What's proved
 The proofs start from the drawing and the standard as they were read, and cover every object at any
 depth of symbols. [src/placed.stet](src/placed.stet) says how an object prints, and
@@ -128,10 +147,12 @@ depth of symbols. [src/placed.stet](src/placed.stet) says how an object prints, 
 - Apart from layer 0, each layer is one of the standard's and has its style. Its name is plain or
   has a permitted suffix, or for the review layer a number, and a suffix never makes it spell
   another of the standard's layers.
+- With `symbols unaccented`, no symbol's name has an accent on a letter from A to Z. Which characters
+  are accents or accented letters is only tested.
 
 **Checked on every run:** that the text says the same. Writing it isn't proved, so it's read back and
 audited before it's saved, and a difference would stop the program. It's proved that the audit only
-passes a drawing that keeps all four rules above, and that no other text is saved.
+passes a drawing that keeps all five rules above, and that no other text is saved.
 
 **Proved of the command:**
 - It loads the drawing and the standard from the files that were named, and parses all of each.
@@ -154,12 +175,15 @@ passes a drawing that keeps all four rules above, and that no other text is save
 - The report, including that each object on the review layer is listed.
 - That a drawing is refused only when its suffixes run out, and that a run ends without a crash.
 - That no layer is split without need, and which names layers and copies get.
+- Which name a symbol gets: that it loses nothing but its accents, takes a number only if it has
+  to, and isn't renamed without `symbols unaccented`.
 - That an override is only added where it's needed, which in a symbol means by some insert of it.
 - That a kill, a power cut or a failing disk never leaves half a drawing.
 
 Generated drawings are compared with a slow model that flattens them, and has its own reader and
-writer. Their names have quotes, accents and varied case, and collide with suffixed layers and
-copied symbols. The report has to list just what the model expects.
+writer. Their names have quotes, accents and varied case, and collide with suffixed layers, with
+copied symbols, and with each other once their accents are gone. The report has to list just what the
+model expects.
 
 ## Time and memory
 A drawing of a million objects (73 MB) took about 10 seconds and 1.2 GB of memory. Three unusual

@@ -53,3 +53,19 @@ awk 'BEGIN {
 echo 'status symbol!=S49999 -> -D' >> large.standard
 "$PROGRAM" deep.drawing -s large.standard -o deep.out > report
 [ "$(grep '^layer' deep.out | cut -d' ' -f2 | tr '\n' ' ')" = '0 A0-D ' ]
+
+# 20,000 nested symbols differ only in their accents, and the outermost has none.
+awk 'function name(n,    text, at) {
+  for (at = 0; at < 15; at++) { text = text (n % 2 ? "Ã" : "A"); n = int(n / 2) }
+  return text
+}
+BEGIN {
+  printf "layer CAMADA-0-0\ninsert 1 %s layer=CAMADA-0-0 :\n", name(0)
+  for (s = 0; s < 19999; s++) printf "symbol %s\ninsert 1 %s layer=0 :\nend\n", name(s), name(s + 1)
+  printf "symbol %s\nend\nsheet F0\n", name(19999)
+}' > alike.drawing
+echo 'symbols unaccented' >> large.standard
+"$PROGRAM" alike.drawing -s large.standard -o alike.out > report
+[ "$(grep -cE '^symbol A{15}(_[0-9]+)?$' alike.out)" = 20000 ]
+grep -qE '^insert 1 A{15} ' alike.out
+[ "$(grep -cE '  A{15}_[0-9]+$' report)" = 19999 ]
