@@ -132,9 +132,12 @@ and SOFÁ takes the next free number, as in SOFA_2. Of AVÔ and AVÓ, the first 
 AVO. "Renamed symbols" says which is which.
 
 ## What's proved
-The proofs start from the drawing and the standard as they were read, and cover every object at any
-depth of symbols. [src/placed.stet](src/placed.stet) says how an object prints, and
-[src/guarantees.stet](src/guarantees.stet) states the rules in those terms.
+The proofs start from the drawing and the standard as the program read them. **Reading them is only
+tested,** so a line that was skipped or misread would get past both the proofs and the audit below.
+
+They cover every object that the drawing places, at any depth of symbols. Symbols that it never
+places are left out of the new drawing. [src/placed.stet](src/placed.stet) says how an object prints,
+and [src/guarantees.stet](src/guarantees.stet) states the rules in those terms.
 
 **Proved of the converted drawing,** before it's turned into text:
 - It has the same sheets and objects. Each object keeps its id, kind and geometry, is on the same
@@ -142,38 +145,40 @@ depth of symbols. [src/placed.stet](src/placed.stet) says how an object prints, 
 - Each object is on the layer that its rules agree on, followed by its status if it has one, and
   then by at most one neutral suffix. It's on the review layer if its rules conflict, none matches or
   its status lines conflict. Conditions hold, and statuses are inherited, as described above.
-- Objects share a layer only if they're on the same sheets and were assigned to the same layer.
-  Outside review, they have the same status too.
-- Apart from layer 0, each layer is one of the standard's and has its style. Its name is plain or
-  has a permitted suffix, or for the review layer a number, and a suffix never makes it spell
+- Objects share a layer only if they're on the same sheets. Outside review, their rules also name
+  the same layer, and they have the same status.
+- Apart from layer 0, each layer is one of the standard's and has its style. Its name may have a
+  permitted suffix added, or a number if it's the review layer. That never turns it into the name of
   another of the standard's layers.
 - With `symbols unaccented`, no symbol's name has an accent on a letter from A to Z. Which characters
   are accents or accented letters is only tested.
 
-**Checked on every run:** that the text says the same. Writing it isn't proved, so it's read back and
-audited before it's saved, and a difference would stop the program. It's proved that the audit only
-passes a drawing that keeps all five rules above, and that no other text is saved.
+**Checked on every run:** that the saved file keeps those five rules too. Writing the text isn't
+proved, so the program reads it back and audits it, and stops without saving if the audit fails. It's
+proved that the audit only passes a drawing that keeps all five, and that no other text is saved.
 
 **Proved of the command:**
-- It loads the drawing and the standard from the files that were named, and parses all of each.
+- It loads the drawing and the standard, each in full, from the files that were named.
 - It saves nothing unless the drawing's file ends with a line feed, and a sheet was read from it.
 - It accepts no standard in which a status layer has the same name as another, as a rule's layer or
-  as the review layer.
+  as the review layer. For names that differ only in case, that's only tested.
 - Its only change to any file is one save of `--out`, after it has found that this is neither input.
 - After a run that saves the drawing and prints the report, it exits with 1 if some object has
   conflicting rules, no rule or conflicting status lines, and otherwise with 0. Exit code 1 has no
   other cause.
 - With exit code 2 or 3, it hasn't tried to save anything. It exits with 3 just when the conversion
-  reports a shortage of suffixes.
+  gives up for lack of suffixes. That they really had run out is only tested.
 
 **Only tested:**
-- That the files are read as described above, and how a pattern is compared with a name. Stet's
-  libraries do the wildcards and ignore the case, and the proofs take their answers as given.
+- That every line of each file is read as described above, including how colors and line types are
+  spelled. They're put in lower case, and `ß` becomes `ss`, before the proofs compare them.
+- How a pattern is compared with a name. Stet's libraries do the wildcards and ignore the case, and
+  the proofs take their answers as given.
 - That a word without quotes that ends in `#` is refused, and a refused input's message and exit code.
 - Which style and place in the order a status layer gets, and that an unused one's name is kept free.
 - That a status that's also in `suffixes` is refused, and that a good standard isn't.
 - The report, including that each object on the review layer is listed.
-- That a drawing is refused only when its suffixes run out, and that a run ends without a crash.
+- That a good drawing is converted if there are enough suffixes, and that a run ends without a crash.
 - That no layer is split without need, and which names layers and copies get.
 - Which name a symbol gets: that it loses nothing but its accents, takes a number only if it has
   to, and isn't renamed without `symbols unaccented`.
