@@ -922,3 +922,31 @@ test "another symbols line is refused, with its file and line" with scenarios {
       == "relayer: client:4: expected: symbols unaccented\n"
   })
 }
+
+const note_standard = "layer A-ANNO\nreview REVISAR\nsuffixes -A\nrule -> A-ANNO\n"
+
+test "a name or a value isn't cut at its colon" with scenarios {
+  with_tool(() => {
+    advice = "a name or value with a space, quote or colon needs quotes\n"
+    cut_layer = """
+      layer TEXTO
+      layer "TEXTO: COTAS"
+      object 1 text layer=TEXTO : 0,0 "Sala"
+      object 2 text layer=TEXTO: COTAS : 0,0 "3,50"
+      sheet Layout hides="TEXTO: COTAS"
+
+      """
+    expect refusal(cut_layer, note_standard) == "relayer: plan:4: {advice}"
+
+    cut_color = """
+      layer TEXTO
+      symbol ETIQUETA
+        object 1 line layer=0 color=RAL: 9010 weight=0.5 : 0,0 40,0
+      end
+      insert 1 ETIQUETA layer=TEXTO : at 0,0
+      sheet Planta
+
+      """
+    expect refusal(cut_color, note_standard) == "relayer: plan:3: {advice}"
+  })
+}
