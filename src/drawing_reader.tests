@@ -91,3 +91,39 @@ test "a cut is only accepted between two lines, after some sheet" (drawn: Sample
 
   expect answer_to(kept) == "accepted"
 }
+
+const marks: List<Text> = ["y", " ", ":", "\"", ",", "="]
+
+fn runs_of_marks(size: Int) -> List<Text> {
+  if size == 0 { return [""] }
+  runs_of_marks(size - 1).flat_map(start => marks.map(mark => start + mark))
+}
+
+// README.md gives this limit.
+fn looks_like_a_good_line(name: Str) -> Bool { name.contains(" :") }
+
+// Each name begins with x, which is declared too, so what's left of one that's cut would be found.
+test "a name that lacks its quotes is read whole or refused, wherever it stands" {
+  line = each(
+    "layer L color=_ weight=0.5",
+    "object _ line layer=0 : 0,0",
+    "object 1 line layer=_ : 0,0",
+    "object 1 line layer=0 linetype=_ weight=0.5 : 0,0",
+    "insert 1 layer=0 _ : 0,0",
+    "sheet _ hides=0",
+    "sheet T hides=_,0",
+  )
+  for rest in runs_of_marks(each(1..=4)) {
+    name = "x" + rest
+    if name.ends_with(" ") or looks_like_a_good_line(name) { continue }
+
+    word = quote(name)
+    text = "layer x\nlayer {word}\nsymbol x\nend\nsymbol {word}\nend\nsheet S\n{line}\n"
+    unquoted = read_drawing(text.replace("_", name)) catch e {
+      expect e.line == 8 and word != name
+      continue
+    }
+
+    expect unquoted == read_drawing(text.replace("_", word))
+  }
+}
