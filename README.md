@@ -44,8 +44,8 @@ The export has this line format, which isn't DXF.
 
 - An `object` has an id and any word as its kind. An `insert` has an id and the symbol that it
   places. Ids are unique within a symbol, and within the drawing. Symbols can insert other symbols.
-- All that follows the colon is geometry, which is copied byte for byte. Put a space before the
-  colon, since `layer=A:0,0` is refused as a name that lacks its quotes.
+- All that follows the colon is geometry, which is copied byte for byte. Put a space or a closing
+  quote before the colon, since `layer=A: 0,0` is refused as a name that lacks its quotes.
 - A layer is `white`, `continuous` and of `default` weight unless it says otherwise. A weight is in
   millimeters, with up to two decimals after a point.
 - An object's `color`, `linetype` and `weight` can each be a value, `bylayer` (the default) or

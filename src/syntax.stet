@@ -98,10 +98,8 @@ fn read_word(edit input: scan.Scanner, line: Int) -> Text {
 // Text that's pasted from a document may have a no-break space, which looks like two words.
 fn has_space(word: Str) -> Bool { word.chars.any(c => c.is_space()) }
 
-// Says whether the text after a word with no quotes looks like more of it, as in 1/2" or RAL:9010.
-fn runs_on(rest: Str) -> Bool {
-  rest.starts_with("\"") or (rest.starts_with(":") and rest.size > 1 and not blanks.has(rest[1]))
-}
+// Says whether the text after a word with no quotes looks like more of it, as in 1/2" or RAL: 9010.
+fn runs_on(rest: Str) -> Bool { rest.starts_with("\"") or rest.starts_with(":") }
 
 // Reads up to the closing quote. Two quotes in a row stand for one.
 fn read_quoted(edit input: scan.Scanner) -> Text? {

@@ -79,7 +79,13 @@ test "a word without quotes is read whole, or refused if it needs them" (pieces:
 
 test "a colon that can't be inside a word begins the geometry" {
   expect parts_of(each("a b=c :0,0", `a b="c":0,0`)) == ["c", "0,0"]
-  expect parts_of("a b=c: 0,0") == ["c", " 0,0"] and parts_of("a b=c:") == ["c", ""]
+  expect parts_of(`a b="c": 0,0`) == ["c", " 0,0"] and parts_of(`a b="c":`) == ["c", ""]
+}
+
+test "a colon straight after a word without quotes is refused, whatever follows" {
+  expect parts_of(
+    each("a:", "a c:", "a b=c:") + each("", " 0,0", "\t0,0", "0,0")
+  ) fails InputError { message: "a name or value with a space, quote or colon needs quotes", .. }
 }
 
 fn texts_of(piece_count: Int) -> List<Text> {
