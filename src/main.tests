@@ -950,3 +950,38 @@ test "a name or a value isn't cut at its colon" with scenarios {
     expect refusal(cut_color, note_standard) == "relayer: plan:3: {advice}"
   })
 }
+
+test "a name or a value isn't cut at a # that follows a space" with scenarios {
+  with_tool(() => {
+    advice = "a word begins with #: put quotes around a name, or a space after a comment's #\n"
+    expect refusal(walls + "sheet Layout\nsheet Planta #2 hides=DEMOLIR\n")
+      == "relayer: plan:6: {advice}"
+    text = walls.replace("layer DEMOLIR", "layer DEMOLIR color=RAL #9010 weight=0.5")
+    expect refusal(text + "sheet Planta\n") == "relayer: plan:2: {advice}"
+  })
+}
+
+test "a # or a colon that can't cut a name is accepted" with scenarios {
+  with_tool(() => {
+    text = """
+      #exportado
+      layer TEXTO color=#ff0000 #
+      layer "TEXTO: COTAS" color=#FF0000
+        #objetos
+      object 1 text layer=TEXTO :0,0 Sala: #2
+      object 2 text layer="TEXTO: COTAS": 0,0 "3,50"
+      sheet "Layout"# geral
+      sheet "Planta #2" hides="TEXTO: COTAS" # sem cotas
+
+      """
+    standard_text =
+      "layer A-ANNO color=#ff0000\nreview REVISAR\nsuffixes -A #neutro\nrule -> A-ANNO\n"
+    expected = clean_result("""
+      LAYER     FROM            HIDDEN ON
+      A-ANNO    TEXTO           -
+      A-ANNO-A  "TEXTO: COTAS"  "Planta #2"
+      """)
+    expect run_on(text, standard_text)
+      == CommandResult { ..expected, stdout: expected.stdout.replace("1 sheet", "2 sheets") }
+  })
+}
