@@ -92,7 +92,7 @@ test "a cut is only accepted between two lines, after some sheet" (drawn: Sample
   expect answer_to(kept) == "accepted"
 }
 
-const marks: List<Text> = ["y", " ", ":", "\"", ",", "="]
+const marks: List<Text> = ["y", " ", ":", "#", "\"", ",", "="]
 
 fn runs_of_marks(size: Int) -> List<Text> {
   if size == 0 { return [""] }
@@ -100,7 +100,7 @@ fn runs_of_marks(size: Int) -> List<Text> {
 }
 
 // README.md gives this limit.
-fn looks_like_a_good_line(name: Str) -> Bool { name.contains(" :") }
+fn looks_like_a_good_line(name: Str) -> Bool { name.contains(" :") or (name + " ").contains(" # ") }
 
 // Each name begins with x, which is declared too, so what's left of one that's cut would be found.
 test "a name that lacks its quotes is read whole or refused, wherever it stands" {
