@@ -70,7 +70,8 @@
 - Any file at `--out` is replaced, unless it's one of the two inputs. The report always goes to
   standard output, so it's lost or mixed with the drawing if that's also `--out`.
 - A name or value that ends in `#` is written in quotes, in the drawing and in the report.
-- A `#` straight after a closing quote begins a comment, as in `suffixes "-A"# note`.
+- A `#` straight after a closing quote begins a comment, as in `suffixes "-A"# note`. In a drawing,
+  it needs a space after it like any other, so `sheet "Planta"#2` is refused.
 - Comments aren't copied, and lines are written with LF.
 - A drawing with several mistakes gets a message about just one. So one that's cut in the middle of
   a character is refused for not being UTF-8.

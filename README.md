@@ -52,6 +52,12 @@ The export has this line format, which isn't DXF.
   `byblock`, which takes its insert's. Outside a symbol, `byblock` gives the defaults above.
 - Inside a symbol, an object on layer `0` takes its insert's layer. Layer 0 needn't be declared.
 - A sheet shows an object unless it hides the object's layer, or that of any insert around it.
+- A comment that follows a statement needs a space, a tab or the line's end after its `#`. So
+  `sheet Planta #2` is refused as a name that lacks its quotes.
+
+**Some names that lack their quotes can't be told from good lines.** `layer=TEXTO : COTAS` is read as
+the layer TEXTO and its geometry, and `sheet Planta # 2 hides=DIV` as the sheet Planta and a comment,
+so that it hides nothing. `hides=A,B` is read as two layers, even if there's one named `"A,B"`.
 
 An export that was cut short may have lost the sheets that keep layers apart. So a drawing is refused
 if it has no sheet, or if its last line, even a comment, doesn't end with LF or CR LF. If yours

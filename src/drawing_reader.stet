@@ -18,9 +18,9 @@ pub fn read_drawing(text: Str) -> Drawing {
 
   // A name may be used above the line that declares it, so the declarations are read first.
   var reader = Reader {}
-  each_statement(text, statement => reader.declare(statement))
+  each_statement(text, :spaced, statement => reader.declare(statement))
   reader.prepare_layers()
-  each_statement(text, statement => reader.fill(statement))
+  each_statement(text, :spaced, statement => reader.fill(statement))
   reader.finish()
 }
 

@@ -29,7 +29,7 @@ pub fn read_standard(text: Str) -> Standard {
   var layer_names = Names("layer"), styles = Map<Text, Style>(), review: Declaration? = none
   var suffixes = List<Text>(), rule_statements = List<Statement>(), status_lines = List<Rule>()
   var statuses = Map<Text, Declaration>(), wants_unaccented_symbols = false
-  each_statement(text, statement => match statement.keyword {
+  each_statement(text, :loose, statement => match statement.keyword {
     "layer" | "review" => {
       statement.check_form("{statement.keyword} NAME [STYLE]", 1, ["color", "linetype", "weight"])
       name = layer_names.declare(statement)

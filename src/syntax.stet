@@ -15,17 +15,21 @@ pub data Statement {
   geometry: Text? = none,  // All that follows the colon, byte for byte.
 }
 
+// How a comment that follows a statement may begin. A `spaced` one has a blank or the line's end
+// after its #, so that the rest of a name such as Planta #2 isn't taken for one.
+pub type Comments = loose | spaced
+
 const blanks = ascii_set(" \t")
 const separators = ascii_set(" \t\"=!,:")
 
 // Passes on each line that isn't blank or a comment.
-pub fn each_statement(text: Str, handle: fn(Statement) fails InputError) {
+pub fn each_statement(text: Str, comments: Comments, handle: fn(Statement) fails InputError) {
   for index, line in text.trim_prefix("\u{feff}").lines() {
-    if read_statement(line, index + 1) is some(statement) { handle(statement) }
+    if read_statement(line, index + 1, comments) is some(statement) { handle(statement) }
   }
 }
 
-fn read_statement(text: Str, line: Int) -> Statement? {
+fn read_statement(text: Str, line: Int, comments: Comments) -> Statement? {
   if text.has('\r') {
     fail InputError { line, message: "a line has to end with LF or CR LF" }
   }
@@ -37,7 +41,7 @@ fn read_statement(text: Str, line: Int) -> Statement? {
   while not is_finished(edit input) {
     if input.eat(":") {
       statement.geometry = text[input.offset()..]
-      break
+      return statement
     }
 
     word = read_word(edit input, line)
@@ -49,6 +53,13 @@ fn read_statement(text: Str, line: Int) -> Statement? {
     } else {
       statement.words.push(word)
     }
+  }
+
+  comment = input.rest
+  if comments is :spaced and comment.size > 1 and not blanks.has(comment[1]) {
+    fail statement.error(
+      "a word begins with #: put quotes around a name, or a space after a comment's #"
+    )
   }
 
   statement

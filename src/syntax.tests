@@ -1,6 +1,6 @@
-fn statements(text: Str) -> List<Statement> {
+fn statements(text: Str, comments: Comments = :loose) -> List<Statement> {
   var found = List<Statement>()
-  each_statement(text, statement => found.push(statement))
+  each_statement(text, comments, statement => found.push(statement))
   found
 }
 
@@ -108,4 +108,18 @@ test "wherever a comment is put, the line is refused or keeps its names and valu
 
 test "a comment may touch a closing quote" {
   expect parts_of(each(`a "c"# note#`, `a b="c"#note`)) == ["c"]
+}
+
+test "a spaced comment has a blank or the line's end after its #, unless it has its own line" {
+  start = each("a ", "a b=c\t", `a "c"`)
+  for comment in ["#", "#\r\n", "# note", "#\tnote"] {
+    expect statements(start + comment, :spaced) == statements(start)
+  }
+
+  for comment in ["#2", "## note", "#\u{a0}note", "#: 0,0"] {
+    expect statements(start + comment, :spaced) fails InputError { line: 1, .. }
+    expect statements(start + comment, :loose) == statements(start)
+    expect statements(" " + comment, :spaced).is_empty()
+    expect statements("{start}: {comment}", :spaced)[0].geometry == " " + comment
+  }
 }
