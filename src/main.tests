@@ -985,3 +985,75 @@ test "a # or a colon that can't cut a name is accepted" with scenarios {
       == CommandResult { ..expected, stdout: expected.stdout.replace("1 sheet", "2 sheets") }
   })
 }
+
+test "stray spaces in a standard make no layer that the client lacks" with scenarios {
+  with_tool(() => {
+    text = """
+      layer ALV
+      layer DIV
+      layer ALV-DEM color=yellow
+      layer DIV-DEM color=yellow
+      object 1 line layer=ALV : 0,0 600,0
+      object 2 line layer=DIV : 300,0 300,400
+      object 3 line layer=ALV-DEM : 0,400 600,400
+      object 4 line layer=DIV-DEM : 100,0 100,400
+      object 5 text layer=ALV : 0,0 "P1"
+      object 6 text layer=DIV : 300,0 "D1"
+      sheet Layout
+      sheet Estrutura hides=DIV,DIV-DEM
+
+      """
+    standard_text = """
+      layer "A-WALL "
+      layer " A-WALL-D" color=yellow
+      review "REVISAR "
+      suffixes "-A "
+      rule kind=line -> A-WALL
+      status layer=*-DEM -> "-D "
+      """
+    result = run_on(text, standard_text)
+    expect result.exit_code == 1
+    expect result.stdout == """
+      Checked 2 sheets: the same objects, geometry and styles as before.
+
+      Layers:
+        LAYER       FROM     HIDDEN ON
+        A-WALL      ALV      -
+        A-WALL-A    DIV      Estrutura
+        A-WALL-D    ALV-DEM  -
+        A-WALL-D-A  DIV-DEM  Estrutura
+        REVISAR     ALV      -
+        REVISAR-A   DIV      Estrutura
+
+      Conflicting rules: none
+
+      Unclassified objects:
+        ALV -> REVISAR: text matches no rule
+          5
+        DIV -> REVISAR-A: text matches no rule
+          6
+
+      Style overrides: none
+
+      Duplicated symbols: none
+
+      Unused symbols, left out: none
+
+      """
+  })
+}
+
+test "a stray space doesn't let a rule name a status layer" with scenarios {
+  with_tool(() => {
+    standard_text = """
+      layer "A-WALL "
+      layer A-WALL-D color=yellow
+      review REVISAR
+      rule -> A-WALL
+      rule layer=X -> A-WALL-D
+      status layer=DEM -> -D
+      """
+    expect refusal("layer DEM\nobject 1 line layer=DEM : 0,0 600,0\nsheet Planta\n", standard_text)
+      == "relayer: client:5: a rule can't name the status layer A-WALL-D, which is A-WALL with -D\n"
+  })
+}
