@@ -193,22 +193,24 @@ pub fn Sample.drawing_text(self) -> Text {
 pub fn Sample.standard_text(self, suffixes: [Text]) -> Text {
   var typist = Typist(@spelling), text = ""
   for rule in @rules {
-    text += "rule{rule.conditions_text(edit typist)} -> {typist.respelled(rule.target)}\n"
+    target = typist.padded(rule.target)
+    text += "rule{rule.conditions_text(edit typist)} -> {typist.respelled(target)}\n"
   }
 
   var spelled = Set<SampleStatus>()
   for line in @status_lines {
-    name = line.status.text
+    name = line.status.text + typist.stray()
     status = if spelled.add(line.status) { typist.exact(name) } else { typist.respelled(name) }
     text += "status{line.like.conditions_text(edit typist)} -> {status}\n"
   }
 
   for (name, style) in client_layers {
-    text += typist.layer(if name == review { "review" } else { "layer" }, name, style) + "\n"
+    padded = typist.padded(name)
+    text += typist.layer(if name == review { "review" } else { "layer" }, padded, style) + "\n"
   }
 
   if @is_unaccented { text += "symbols unaccented\n" }
-  text + "suffixes " + suffixes.map(suffix => typist.exact(suffix)).join(" ")
+  text + "suffixes " + suffixes.map(suffix => typist.exact(suffix + typist.stray())).join(" ")
 }
 
 fn SampleRule.conditions_text(self, edit typist: Typist) -> Text {

@@ -21,6 +21,11 @@ pub fn Typist.respelled(edit self, name: Str) -> Text {
   @exact(text)
 }
 
+// Spaces that were typed or pasted by mistake, if any.
+pub fn Typist.stray(edit self) -> Text { ["", "", "", " ", "\u{a0}", " \u{2003} "][@rng.below(6)] }
+
+pub fn Typist.padded(edit self, name: Str) -> Text { @stray() + name + @stray() }
+
 pub fn Typist.list(edit self, names: [Text]) -> Text {
   names.map(name => @respelled(name)).join(",")
 }
