@@ -23,6 +23,7 @@
 10. Statuses make no difference to the drawing, report or exit code of a standard that has none.
 11. With `symbols unaccented`, no delivered symbol's name has an accent on a letter from A to Z.
 12. Without that line, no symbol is renamed, and the report has no "Renamed symbols".
+13. Spaces around a client's layer's name never change where an object goes.
 
 ## Other rules
 - The firm's line styles win. Where the client's layer would change how an object prints, the object
@@ -36,8 +37,8 @@
   another.
 - A status layer that isn't declared comes straight after its plain layer and that layer's splits,
   in the order of the statuses' first lines.
-- Spaces at either end of a status are ignored when it's compared with another or with a suffix, but
-  a layer's name keeps those of its first line. A conflict lists each line with that spelling too.
+- Spaces that begin a status are ignored when it's compared with another or with a suffix, but a
+  layer's name keeps those of its first line. A conflict lists each line with that spelling too.
 - A neutral suffix may begin with a status, as -DIV and -D-1 do with -D, since the client chose both.
 - A rule that names an undeclared status layer is refused for naming a layer that isn't there.
 - A layer may get a name that can be read two ways. With the suffixes -EXT-A and -A, WALL-EXT-A may

@@ -77,7 +77,8 @@ no end marker. The report's first line says how many sheets were read.
     status layer=*-DEM -> -D
     status layer=*-NOVA -> -N
 
-The standard's last line needs no line feed.
+The standard's last line needs no line feed. Spaces at either end of a layer's name are dropped, and
+so are those that end a status or a suffix. Those that begin one stay, so `" B"` gives `"A-DOOR B"`.
 
 A rule matches when all its conditions hold. `KEY=A,B` holds if either pattern matches, and
 `KEY!=A,B` if neither does. In a pattern, `*` is any text, `?` is one character, and `\` makes the

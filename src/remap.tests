@@ -155,6 +155,6 @@ test "any name and any geometry come through unchanged" (start: Text, geometry: 
   expect flats.size == 2
   for flat in flats {
     expect flat.item.id == name and flat.item.name == name and flat.item.geometry == geometry
-    expect flat.layer == name and flat.hidden_on == [name]
+    expect flat.layer == unicode.trim(name) and flat.hidden_on == [name]
   }
 }

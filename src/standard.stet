@@ -32,8 +32,9 @@ pub fn read_standard(text: Str) -> Standard {
   each_statement(text, :loose, statement => match statement.keyword {
     "layer" | "review" => {
       statement.check_form("{statement.keyword} NAME [STYLE]", 1, ["color", "linetype", "weight"])
-      name = layer_names.declare(statement)
-      if unicode.name_key(name) == layer_zero {
+      name =
+        layer_names.declare(Statement { ..statement, words: [unicode.trim(statement.words[0])] })
+      if name == layer_zero {
         fail statement.error("layer 0 is kept for objects that inherit their layer")
       }
 
@@ -45,7 +46,7 @@ pub fn read_standard(text: Str) -> Standard {
     }
     "suffixes" => {
       statement.check_form("suffixes SUFFIX ...", statement.words.size, [])
-      suffixes.extend(statement.words)
+      suffixes.append(statement.words.map(word => as_suffix(word)))
     }
     "rule" => rule_statements.push(statement)
     "status" => status_lines.push(read_status_line(statement, edit statuses))
@@ -72,6 +73,9 @@ pub fn read_standard(text: Str) -> Standard {
   }
 }
 
+// Spaces that begin a status or a neutral suffix stay, since they part it from the layer's name.
+fn as_suffix(word: Str) -> Text { unicode.split_suffix_where(word, c => c.is_space()).0 }
+
 fn check_suffixes_are_neutral(suffixes: [Text], statuses: Map<Text, Declaration>) {
   for suffix in suffixes {
     if statuses.get(unicode.name_key(suffix)) is some(status) {
@@ -90,7 +94,7 @@ fn read_rule(statement: Statement, layer_names: Names, review_layer: Str) -> Rul
 
 // `statuses` has each status so far by its key, with the spelling that its first line gave it.
 fn read_status_line(statement: Statement, edit statuses: Map<Text, Declaration>) -> Rule {
-  name = read_target(statement, "STATUS")
+  name = as_suffix(read_target(statement, "STATUS"))
   first = statuses.get_or_insert(unicode.name_key(name), Declaration { name, line: statement.line })
   conditions = statement.attributes.map(attribute => read_condition(statement, attribute))
   Rule { line: statement.line, conditions, target: first.name }
