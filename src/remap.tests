@@ -158,3 +158,45 @@ test "any name and any geometry come through unchanged" (start: Text, geometry: 
     expect flat.layer == unicode.trim(name) and flat.hidden_on == [name]
   }
 }
+
+fn letters_with_case() -> List<Text> {
+  var letters = List<Text>()
+  for code in 0..0x20000 {
+    c = Char.of(u32(code)) else continue
+    if unicode.is_lower(c) or unicode.lower_char(c) != c { letters.push("{c}") }
+  }
+
+  letters
+}
+
+// The layer APART has its accents as separate characters. The rule's color has ß as SS.
+test "every letter of a color or a line type is delivered as itself, in lower case" {
+  for letters in letters_with_case().chunks(500) {
+    value = letters.join("-")
+    apart = unicode.nfd(value)
+    style = "color={value} linetype={value}"
+    pattern = unicode.fold_full(apart).upper_ascii()
+    standard = read_standard("""
+      layer A {style}
+      review R
+      rule kind=line color={pattern} linetype={value} -> A
+      """)
+    original = read_drawing("""
+      layer JOINED {style}
+      layer APART color={apart} linetype={apart}
+      object 1 line layer=APART :
+      object 2 line layer=0 {style} :
+      object 3 text layer=JOINED :
+      sheet S
+
+      """)
+    delivery = remap(original, standard)
+    flats = read_model(delivery.text).flatten()
+    small = unicode.nfc(unicode.lower_simple(apart))
+    expect flats.all(flat => flat.style == [small, small, "default"])
+    expect flats.map(flat => flat.layer) == ["A", "A", "R"]
+    expect flats[0].item.settings == ["bylayer", "bylayer", "bylayer"]
+    expect delivery.report.contains("color={small} (kept), linetype={small} (kept)\n    2\n")
+    expect delivery.report.contains("color={small} (added), linetype={small} (added)\n    3\n")
+  }
+}

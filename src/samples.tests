@@ -9,6 +9,7 @@ table SampleLayer | text: Str         | style: [Str; 3] {
   red             | "Térreo"          | ["red", "continuous", "default"]
   thin            | `#Tubo 1/2", a=*` | ["red", "continuous", "0.10"]
   blue            | "Anotação-1"      | ["blue", "traço ponto", "default"]
+  axes | "Eixos" | ["weiss", "maßlinie", "default"]
 }
 
 table SampleSettings | values: [Str; 3] {
@@ -17,6 +18,7 @@ table SampleSettings | values: [Str; 3] {
   red                | ["red", "byblock", "bylayer"]
   blue               | ["blue", "bylayer", "0.10"]
   dashed             | ["bylayer", "traço ponto", "byblock"]
+  german | ["weiß", "masslinie", "bylayer"]
 }
 
 // From the innermost. The second has the name of the first one's copy, and so has the last, which
@@ -41,7 +43,7 @@ pub const client_layers: List<(Text, List<Text>)> = [
   (note, ["blue", "continuous", "0.10"]),
   (lining, ["red", "traço ponto", "default"]),
   ("REVISÃO-3", defaults),
-  (review, defaults),
+  (review, ["weiß", "continuous", "default"]),
 ]
 
 // Three sheets make at most eight groups, and these are enough for that even after collisions.
@@ -61,6 +63,7 @@ table SampleRule | conditions: Str                        | target: Str {
   thin_insert    | "weight=|0.10 & kind=|insert"          | lining
   dashed_handle  | "linetype=|traço * & symbol=|maçaneta" | note
   not_red        | "color!=|red|blue"                     | lining
+  german | "color=|weiß & linetype=|ma??linie" | note
 }
 
 // What each rule means, with no patterns.
@@ -78,6 +81,7 @@ fn SampleRule.matches(self, flat: Flat) -> Bool {
     :thin_insert => flat.style[2] == "0.10" and flat.item.is_insert
     :dashed_handle => flat.style[1] == "traço ponto" and within.has(symbols[0])
     :not_red => flat.style[0] is not "red" | "blue"
+    :german => flat.style[0] is "weiß" | "weiss" and flat.style[1] is "maßlinie" | "masslinie"
   }
 }
 
