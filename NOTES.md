@@ -24,6 +24,7 @@
 11. With `symbols unaccented`, no delivered symbol's name has an accent on a letter from A to Z.
 12. Without that line, no symbol is renamed, and the report has no "Renamed symbols".
 13. Spaces around a client's layer's name never change where an object goes.
+14. A color or line type is delivered with its own letters, in lower case.
 
 ## Other rules
 - The firm's line styles win. Where the client's layer would change how an object prints, the object
@@ -65,7 +66,9 @@
   lose theirs too. One that stands by itself, such as ´ or ~, stays, and so does one on any other
   letter, as in Ǿ or й.
 - `unaccented` is a keyword, like `symbols`, so it's refused in capitals.
-- Colors and line types are compared as names, so `1` isn't `red`. They're written in lower case.
+- Colors and line types are compared as they're written, in lower case, so `1` isn't `red`. They're
+  in Unicode's composed form (NFC), so an accent that's a separate character is joined to its letter.
+  A Σ that ends a word becomes ς.
 - Spaces at either end of a pattern are ignored, as in a name.
 - A standard has just one review layer, which no rule can name, and can't declare layer 0.
 - Any file at `--out` is replaced, unless it's one of the two inputs. The report always goes to

@@ -50,6 +50,8 @@ The export has this line format, which isn't DXF.
   millimeters, with up to two decimals after a point.
 - An object's `color`, `linetype` and `weight` can each be a value, `bylayer` (the default) or
   `byblock`, which takes its insert's. Outside a symbol, `byblock` gives the defaults above.
+- Colors and line types are delivered in lower case, with their own letters. So Maßlinie becomes
+  `maßlinie`, and MASSLINIE is another line type, though a condition that matches one matches both.
 - Inside a symbol, an object on layer `0` takes its insert's layer. Layer 0 needn't be declared.
 - A sheet shows an object unless it hides the object's layer, or that of any insert around it.
 - A comment that follows a statement needs a space, a tab or the line's end after its `#`. So
@@ -178,7 +180,7 @@ proved that the audit only passes a drawing that keeps all five, and that no oth
 
 **Only tested:**
 - That every line of each file is read as described above, including how colors and line types are
-  spelled. They're put in lower case, and `ß` becomes `ss`, before the proofs compare them.
+  spelled. They're put in lower case, with no letter respelled, before the proofs compare them.
 - How a pattern is compared with a name. Stet's libraries do the wildcards and ignore the case, and
   the proofs take their answers as given.
 - That a word without quotes that ends in `#` is refused, and a refused input's message and exit code.

@@ -44,7 +44,7 @@ spec fn is_match(pattern: Text, subject: Subject, placed: Placed) -> Bool {
       :insert(_) => glob.matches_wildcard(pattern, "insert")
     }
     :symbol => inserts_match(pattern, placed.chain)
-    :style(property) => glob.matches_wildcard(pattern, placed.appearance.style.get(property))
+    :style(property) => matches_name(pattern, placed.appearance.style.get(property))
   }
 }
 
@@ -102,7 +102,9 @@ pub spec fn Facts.describe(self, placed: Placed, rules: [Rule]) -> Bool {
     } else {
       @kind == "insert"
     })
-    and @style == placed.appearance.style
+    and (every property: Property {
+      @style.get(property) == name_key(placed.appearance.style.get(property))
+    })
     and every rule in rules {
       every condition in rule.conditions {
         if condition.subject is :symbol {

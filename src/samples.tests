@@ -9,7 +9,7 @@ table SampleLayer | text: Str         | style: [Str; 3] {
   red             | "Térreo"          | ["red", "continuous", "default"]
   thin            | `#Tubo 1/2", a=*` | ["red", "continuous", "0.10"]
   blue            | "Anotação-1"      | ["blue", "traço ponto", "default"]
-  axes | "Eixos" | ["weiss", "maßlinie", "default"]
+  axes            | "Eixos"           | ["weiss", "maßlinie", "default"]
 }
 
 table SampleSettings | values: [Str; 3] {
@@ -18,7 +18,7 @@ table SampleSettings | values: [Str; 3] {
   red                | ["red", "byblock", "bylayer"]
   blue               | ["blue", "bylayer", "0.10"]
   dashed             | ["bylayer", "traço ponto", "byblock"]
-  german | ["weiß", "masslinie", "bylayer"]
+  german             | ["weiß", "masslinie", "bylayer"]
 }
 
 // From the innermost. The second has the name of the first one's copy, and so has the last, which
@@ -63,7 +63,7 @@ table SampleRule | conditions: Str                        | target: Str {
   thin_insert    | "weight=|0.10 & kind=|insert"          | lining
   dashed_handle  | "linetype=|traço * & symbol=|maçaneta" | note
   not_red        | "color!=|red|blue"                     | lining
-  german | "color=|weiß & linetype=|ma??linie" | note
+  german         | "color=|weiß & linetype=|ma??linie"    | note
 }
 
 // What each rule means, with no patterns.

@@ -128,7 +128,7 @@ fn read_condition(statement: Statement, attribute: Attribute) -> Condition {
 
   patterns = attribute.values.map(value => {
     if subject is :style(property) {
-      style.read_value(statement, property, value)
+      unicode.name_key(style.read_value(statement, property, value))
     } else {
       unicode.name_key(value)
     }

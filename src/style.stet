@@ -32,9 +32,10 @@ pub fn Setting.resolve(self, of_layer: Str, of_insert: Str) -> Text {
 
 type Millimeters = Decimal(2)
 
-// Brings a value to one spelling, so that RED is red and .5 is 0.50.
+// Brings a value to one spelling, so that RED is red and .5 is 0.50. That's what is delivered, so
+// it can't be a `name_key`, in which ß is ss.
 pub fn read_value(statement: Statement, property: Property, text: Str) -> Text {
-  value = unicode.name_key(text)
+  value = unicode.nfc(unicode.lower(unicode.trim(text)))
   if value is "bylayer" | "byblock" { fail statement.error("only an object can be {value}") }
   if property is not :weight or value == "default" { return value }
   if Millimeters.read(value) is some(width) and width >= 0 { return width.text() }

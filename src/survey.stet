@@ -8,6 +8,7 @@ import ./mapping { Facts, Rule, Verdict, has_lists_of, matches_chain, matches_sy
 import ./placed { Address, Placed, paper, placed_at, printed }
 import ./standard { Standard }
 import ./statuses { is_right_verdict, stands_for, status_of, with_status }
+import ./style { Style }
 
 part proofs/survey
 
@@ -174,7 +175,11 @@ fn Situation.facts(self, lists: [List<Text>]) -> Facts {
       :shape(kind) => unicode.name_key(kind)
       :insert(_) => "insert"
     },
-    style: @appearance.style,
+    style: Style {
+      color: unicode.name_key(@appearance.style.color),
+      linetype: unicode.name_key(@appearance.style.linetype),
+      weight: unicode.name_key(@appearance.style.weight),
+    },
     symbol_lists: @matched_lists.map(number => lists[number][..]),
   }
 }
