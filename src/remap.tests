@@ -1,9 +1,11 @@
 // Compares `remap` with the slow model on generated drawings, from text to text.
+import sim
 import unicode
-import ./model { Flat, Model, capitals, quoted, read_model }
+import ./model { Flat, Item, Model, capitals, quoted, read_model }
 import ./report_model { check_report, label_of }
 import ./samples { Sample, all_suffixes, busy_sample, lining, review }
 import ./standard { read_standard }
+import ./typist { Typist }
 
 fn remap_sample(sample: Sample, suffixes: [Text]) -> Delivery {
   remap(read_drawing(sample.drawing_text()), read_standard(sample.standard_text(suffixes)))
@@ -199,4 +201,46 @@ test "every letter of a color or a line type is delivered as itself, in lower ca
     expect delivery.report.contains("color={small} (kept), linetype={small} (kept)\n    2\n")
     expect delivery.report.contains("color={small} (added), linetype={small} (added)\n    3\n")
   }
+}
+
+// Each object in a symbol is there `copies` times, and each symbol is also inserted on each lot.
+fn estate_of(sample: Sample, copies: Int, lots: Int) -> Model {
+  var estate = sample.model()
+  for lot in 0..lots { estate.layers["Lote {lot}"] = model.defaults }
+  for symbol, items in sample.model().symbols {
+    for number in 1..copies {
+      estate.symbols[symbol].append(items.map(item => Item { ..item, id: "{item.id} {number}" }))
+    }
+
+    for lot in 0..lots {
+      estate.items.push(Item {
+        id: "{symbol} {lot}",
+        is_insert: true,
+        name: symbol,
+        layer: "Lote {lot}",
+        settings: List.filled(3, "bylayer"),
+        geometry: "",
+      })
+    }
+  }
+
+  estate
+}
+
+// The bytes that are allocated stand for the work that's done.
+data Cost { work: Int, report_size: Int }
+
+fn cost_of(sample: Sample, copies: Int, lots: Int) -> Cost {
+  var typist = Typist(sample.spelling), report_size = 0
+  original = read_drawing(typist.drawing(estate_of(sample, copies, lots)))
+  standard = read_standard(sample.standard_text(all_suffixes))
+  work = sim.bytes_allocated(() => { report_size = remap(original, standard).report.size })
+  Cost { work, report_size }
+}
+
+test "large symbols on many layers cost no more than each apart, but for their report" (seed: u64) {
+  sample = busy_sample(seed)
+  apart = cost_of(sample, 16, 1).work + cost_of(sample, 1, 16).work
+  together = cost_of(sample, 16, 16)
+  expect together.work <= apart + 20 * together.report_size
 }
