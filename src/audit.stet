@@ -60,7 +60,9 @@ pub fn check_conversion(original: Drawing, survey: Survey, standard: Standard, c
     pair = copy audit.inserts.key_at(done)
     audit.compare(
       original.symbols[pair.symbol],
-      survey.placements[pair.placement].members,
+      survey.batches[pair.symbol].numbers.map(
+        batch => survey.placements[pair.placement].members[batch]
+      ),
       converted.symbols[pair.new_symbol],
       pair.new_outer,
     )

@@ -1,5 +1,6 @@
 // Builds the remapped drawing from a survey of the original.
 import ./appearance { Appearance }
+import ./batches { Batches }
 import ./choices { Choices, Goal, reaches }
 import ./drawing { Content, Drawing, Object }
 import ./guarantees {
@@ -118,26 +119,26 @@ fn inserts_by_symbol(survey: Survey) -> Map<Text, List<Int>> {
   inserts_of
 }
 
-// One definition of a symbol, and the placements of the inserts that it serves.
+// One definition of a symbol, as choices for each batch, and the placements of the inserts that it
+// serves.
 data Version { members: List<Choices>, inserts: List<Int> }
 
 // Each insert joins the first version that can serve it too, or else starts a new one.
 fn Conversion.plan_versions(
   self,
-  members: [Object],
+  forms: [Object],
   inserts: [Int],
   survey: Survey,
 ) -> List<Version> {
-  claim @are_versions_for(result, members, inserts, survey)
+  claim @are_versions_for(result, forms, inserts, survey)
 
   var versions = List<Version>()
   for done, insert in inserts {
-    invariant @are_versions_for(versions, members, inserts[..done], survey)
+    invariant @are_versions_for(versions, forms, inserts[..done], survey)
 
     placed = survey.placements[insert].members
     outer = @outcomes[insert].appearance
-    needs =
-      List.filled_by(members.size, index => @choices_for(members[index], placed[index], outer))
+    needs = List.filled_by(forms.size, index => @choices_for(forms[index], placed[index], outer))
     if edit versions.first_where(version => version.can_serve(needs)) is some(version) {
       version.serve(insert, needs)
     } else {
@@ -186,10 +187,11 @@ fn Conversion.add_versions(
   claim names.cover(@drawing)
 
   first_name = names.give_first(symbol)
-  versions = @plan_versions(members, inserts, survey)
+  batches = survey.batches[symbol]
+  versions = @plan_versions(batches.forms, inserts, survey)
   for index, version in versions {
     invariant @only_changes(inserts, old self)
-    invariant every each in versions { @is_served(each, members, survey) }
+    invariant every each in versions { @is_served(each, batches.forms, survey) }
     invariant every at in 0..index {
       every insert in versions[at].inserts { @has_defined(insert, members, survey) }
     }
@@ -198,7 +200,7 @@ fn Conversion.add_versions(
     invariant if index == 0 { not @drawing.symbols.has(first_name) }
 
     name = if index == 0 { first_name } else { names.give_numbered(first_name) }
-    @add_version(name, members, version, proof_only(survey))
+    @add_version(name, members, batches, version, proof_only(survey))
     @versions[symbol].push(name)
   }
 }
@@ -207,16 +209,17 @@ fn Conversion.add_version(
   edit self,
   name: Text,
   members: [Object],
+  batches: Batches,
   version: Version,
   survey: ProofOnly<Survey>,
 ) {
   proved require not @drawing.symbols.has(name)
-  proved require @is_served(version, members, survey), are_apart(version.inserts, survey)
+  proved require @is_served(version, batches.forms, survey), are_apart(version.inserts, survey)
   claim @only_changes(version.inserts, old self)
   claim every insert in version.inserts { @has_defined(insert, members, survey) }
   claim every other, _ in @drawing.symbols { other == name or (old @drawing.symbols).has(other) }
 
   @drawing.symbols[name] =
-    List.filled_by(members.size, at => version.members[at].rewrite(members[at]))
+    List.filled_by(members.size, at => version.members[batches.numbers[at]].rewrite(members[at]))
   for insert in version.inserts { @outcomes[insert].content = :insert(name) }
 }

@@ -40,7 +40,7 @@ pub fn write_report(
       "{label_part(version)}/",
       original.symbols[symbol],
       rewritten,
-      placement.members,
+      survey.batches[symbol].numbers.map(batch => placement.members[batch]),
     )
   }
 

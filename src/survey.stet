@@ -2,6 +2,7 @@
 // flattened: a symbol that's placed a million times in the same way is looked into once.
 import unicode
 import ./appearance { Appearance, appearance_of }
+import ./batches { Batches, batches_of }
 import ./drawing { Content, Drawing, Object }
 import ./guarantees { Status, status_at, status_within }
 import ./mapping { Facts, Rule, Verdict, has_lists_of, matches_chain, matches_symbol }
@@ -27,18 +28,23 @@ pub data Placement {
   content: Content,
   appearance: Appearance,
   verdict: Verdict,
-  members: List<Int>,  // For an insert, the placement of each of its symbol's objects.
+  members: List<Int>,  // For an insert, the placement of each of its symbol's batches.
 }
 
 pub data Survey {
   placements: List<Placement>,
-  top_level: List<Int>,  // The placement of each of the drawing's own objects.
+  top_level: List<Int>,         // The placement of each of the drawing's own objects.
+  batches: Map<Text, Batches>,  // Of each symbol.
 }
 
 pub spec fn Survey.number_at(self, address: Address) -> Int? {
   match address {
     :top_level(index) => @top_level.get(index)
-    :inside(around, index) => (try @placements.get(try @number_at(around))).members.get(index)
+    :inside(around, index) => {
+      insert = try @placements.get(try @number_at(around))
+      :insert(symbol) = insert.content else return none
+      insert.members.get(try (try @batches.get(symbol)).numbers.get(index))
+    }
   }
 }
 
@@ -74,8 +80,9 @@ pub fn survey_drawing(drawing: Drawing, standard: Standard) -> Survey {
   claim result.has_no_strays()
 
   lists = mapping.symbol_lists(standard.rules + standard.status_lines)
-  var surveyor = Surveyor { drawing, lists }
-  for name, _ in drawing.symbols {
+  var surveyor = Surveyor { drawing, lists }, batches = Map<Text, Batches>()
+  for name, objects in drawing.symbols {
+    batches[name] = batches_of(objects)
     surveyor.lists_by_symbol[name] = mapping.lists_matching(surveyor.lists, name)
   }
 
@@ -102,12 +109,8 @@ pub fn survey_drawing(drawing: Drawing, standard: Standard) -> Survey {
     verdict = with_status(mapping.classify(standard.rules, facts), status, standard)
     members: List<Int> = match situation.content {
       :shape(_) => []
-      :insert(symbol) => surveyor.place(
-        drawing.symbols[symbol],
-        situation.appearance,
-        situation.matched_lists,
-        status,
-      )
+      :insert(symbol) =>
+        surveyor.place(batches[symbol].forms, situation.appearance, situation.matched_lists, status)
     }
 
     placements.push(Placement {
@@ -118,7 +121,7 @@ pub fn survey_drawing(drawing: Drawing, standard: Standard) -> Survey {
     })
   }
 
-  survey = Survey { placements, top_level }
+  survey = Survey { placements, top_level, batches }
   proof survey_is_complete(surveyor, survey, standard)
   survey
 }

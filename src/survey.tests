@@ -10,7 +10,11 @@ fn survey_of(drawing_text: Str, rules: Str) -> Survey {
 
 fn Survey.verdict_at(self, path: [Int]) -> Verdict {
   var number = @top_level[path[0]]
-  for member in path[1..] { number = @placements[number].members[member] }
+  for member in path[1..] {
+    :insert(symbol) = @placements[number].content else panic("only an insert has members")
+    number = @placements[number].members[@batches[symbol].numbers[member]]
+  }
+
   @placements[number].verdict
 }
 

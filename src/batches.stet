@@ -1,0 +1,27 @@
+// A batch is those of a symbol's objects that differ only in id and geometry. They fare alike in
+// any insert, so each insert's work is done once for a batch, and not for each of its objects.
+import ./drawing { Object }
+
+// Batches are numbered in the order of their first objects.
+pub data Batches {
+  forms: List<Object>,         // For each batch, what its objects have in common.
+  positions: List<List<Int>>,  // For each batch, where its objects are in the symbol.
+  numbers: List<Int>,          // For each object, its batch.
+}
+
+pub fn form_of(object: Object) -> Object { Object { ..object, id: "", geometry: "" } }
+
+pub fn batches_of(objects: [Object]) -> Batches {
+  var forms = Set<Object>(), numbers = List<Int>()
+  for object in objects {
+    form = form_of(object)
+    number = forms.position(form) else forms.size
+    if number == forms.size { forms.put(form) }
+    numbers.push(number)
+  }
+
+  var positions = List.filled(forms.size, List<Int>())
+  for at, number in numbers { positions[number].push(at) }
+
+  Batches { forms: forms.into_list(), positions, numbers }
+}
