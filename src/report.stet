@@ -11,17 +11,26 @@ import ./syntax { in_quotes, quote }
 
 type Row = List<Text>
 
-// The objects that each finding is about. One in a symbol can be under several, since its inserts
-// may be on different layers.
-type Findings = Map<Text, Set<Text>>
+table Topic    | title: Str {
+  conflicts    | "Conflicting rules"
+  unclassified | "Unclassified objects"
+  overrides    | "Style overrides"
+}
+
+data Finding { topic: Topic, text: Text }
+
+// The objects that a finding is about. One in a symbol can be under several, since its inserts may
+// be on different layers.
+type Listing {
+  lines: List<Text> = [],
+  batches: Set<(Text, Int)> = Set(),  // Those that are listed, each after its symbol's version.
+}
 
 type Report {
   original: read Drawing,
   survey: read Survey,
   conversion: read Conversion,
-  conflicts: Findings = Map(),
-  unclassified: Findings = Map(),
-  overrides: Findings = Map(),
+  findings: Map<Finding, Listing> = Map(),
 }
 
 pub fn write_report(
@@ -31,17 +40,11 @@ pub fn write_report(
   conversion: Conversion,
 ) -> Text {
   var report = Report { original, survey, conversion }
-  report.note_objects("", original.objects, conversion.drawing.objects, survey.top_level)
+  report.note_top_level()
   for number, placement in survey.placements {
     :insert(symbol) = placement.content else continue
     :insert(version) = conversion.outcomes[number].content else panic("an insert stays an insert")
-    rewritten = conversion.drawing.symbols[version]
-    report.note_objects(
-      "{label_part(version)}/",
-      original.symbols[symbol],
-      rewritten,
-      survey.batches[symbol].numbers.map(batch => placement.members[batch]),
-    )
+    report.note_members(symbol, version, placement.members)
   }
 
   unused: List<Row> = conversion.versions.filter_map((symbol, versions) => {
@@ -50,9 +53,9 @@ pub fn write_report(
 
   var sections: List<Text> = [
     table_section("Layers", ["LAYER", "FROM", "HIDDEN ON"], report.layer_rows()),
-    findings_section("Conflicting rules", report.conflicts),
-    findings_section("Unclassified objects", report.unclassified),
-    findings_section("Style overrides", report.overrides),
+    findings_section(:conflicts, report.findings),
+    findings_section(:unclassified, report.findings),
+    findings_section(:overrides, report.findings),
     table_section(
       "Duplicated symbols",
       ["SYMBOL", "VERSION", "INSERTED ON"],
@@ -72,24 +75,22 @@ pub fn write_report(
 
 const line_width = 100
 
-fn findings_section(title: Str, findings: Findings) -> Text {
-  if findings.is_empty() { return "{title}: none\n" }
+fn Listing.add(edit self, label: Str) {
+  if edit @lines.last() is some(line) and line.size + label.size < line_width {
+    line.add(" {label}")
+  } else {
+    @lines.push("    {label}")
+  }
+}
 
-  var text = "{title}:\n"
-  for finding, labels in findings {
-    text.add("  {finding}\n")
-    var line = ""
-    for label in labels {
-      if not line.is_empty() and line.size + label.size >= line_width {
-        text.add("{line}\n")
-        line.clear()
-      }
+fn findings_section(topic: Topic, findings: Map<Finding, Listing>) -> Text {
+  if not findings.any((finding, _) => finding.topic == topic) { return "{topic.title}: none\n" }
 
-      line.add(if line.is_empty() { "    " } else { " " })
-      line.add(label)
-    }
-
-    text.add("{line}\n")
+  var text = "{topic.title}:\n"
+  for finding, listing in findings {
+    if finding.topic != topic { continue }
+    text.add("  {finding.text}\n")
+    for line in listing.lines { text.add("{line}\n") }
   }
 
   text
@@ -106,38 +107,62 @@ fn indented_table(take rows: List<Row>) -> Text {
   unicode.format_table(rows, [])
 }
 
-fn Report.note_objects(
-  edit self,
-  prefix: Str,
-  objects: [Object],
-  rewritten: [Object],
-  placements: [Int],
-) {
-  for index, object in objects {
-    placement = @survey.placements[placements[index]]
-    outcome = @conversion.outcomes[placements[index]]
-    overrides = @describe_overrides(object, rewritten[index], outcome.appearance)
-    if placement.verdict is :mapped(_) and overrides.is_empty() { continue }
-
-    label = prefix + label_part(object.id)
-    move = "{quote(placement.appearance.layer)} -> {quote(outcome.appearance.layer)}"
-    if not overrides.is_empty() {
-      @overrides.get_or_insert("{move}: {overrides.join(", ")}", Set()).add(label)
+fn Report.note_top_level(edit self) {
+  for at, object in @original.objects {
+    findings = @findings_about(object, @conversion.drawing.objects[at], @survey.top_level[at])
+    for finding in findings {
+      @findings.get_or_insert(finding, Listing {}).add(label_part(object.id))
     }
+  }
+}
 
-    match placement.verdict {
-      :mapped(_) => {}
-      :unclassified => {
-        finding = "{move}: {describe_content(placement.content)} matches no rule"
-        @unclassified.get_or_insert(finding, Set()).add(label)
-      }
-      :conflict(rules) => {
-        named = rules.map(rule => "{quote(rule.target)} (line {rule.line})").join(", ")
-        finding = "{move}: {describe_content(placement.content)} matches {named}"
-        @conflicts.get_or_insert(finding, Set()).add(label)
+// Lists what's found in one insert, unless an earlier one has. It has a placement for each batch.
+fn Report.note_members(edit self, symbol: Text, version: Text, placements: [Int]) {
+  objects = @original.symbols[symbol]
+  rewritten = @conversion.drawing.symbols[version]
+  var unlisted = Map<Finding, List<Int>>()
+  for batch, positions in @survey.batches[symbol].positions {
+    first = positions[0]
+    for finding in @findings_about(objects[first], rewritten[first], placements[batch]) {
+      if @findings.get_or_insert(finding, Listing {}).batches.add((version, batch)) {
+        unlisted.get_or_insert(finding, []).extend(positions)
       }
     }
   }
+
+  prefix = "{label_part(version)}/"
+  for finding, positions in unlisted {
+    edit listing = @findings[finding]
+    for at in positions.sorted() { listing.add(prefix + label_part(objects[at].id)) }
+  }
+}
+
+fn Report.findings_about(self, object: Object, rewritten: Object, number: Int) -> List<Finding> {
+  placement = @survey.placements[number]
+  outcome = @conversion.outcomes[number]
+  overrides = @describe_overrides(object, rewritten, outcome.appearance)
+  if placement.verdict is :mapped(_) and overrides.is_empty() { return [] }
+
+  var findings = List<Finding>()
+  move = "{quote(placement.appearance.layer)} -> {quote(outcome.appearance.layer)}"
+  if not overrides.is_empty() {
+    findings.push(Finding { topic: :overrides, text: "{move}: {overrides.join(", ")}" })
+  }
+
+  match placement.verdict {
+    :mapped(_) => {}
+    :unclassified => {
+      text = "{move}: {describe_content(placement.content)} matches no rule"
+      findings.push(Finding { topic: :unclassified, text })
+    }
+    :conflict(rules) => {
+      named = rules.map(rule => "{quote(rule.target)} (line {rule.line})").join(", ")
+      text = "{move}: {describe_content(placement.content)} matches {named}"
+      findings.push(Finding { topic: :conflicts, text })
+    }
+  }
+
+  findings
 }
 
 // A slash joins a symbol to an id, so one inside either is quoted. Otherwise two objects could get

@@ -121,9 +121,30 @@ test "an id or a symbol with a slash isn't mistaken for another object" {
   expect report_of(text, "").lines().has(`    "S/1" S/1 S/"T/1" "S/T"/1`)
 }
 
+test "a symbol's objects are listed once each, in its order, after those of earlier inserts" {
+  text = """
+    layer P
+    layer Q
+    symbol S
+      object 1 spline layer=0 :
+      object 2 spline layer=Q :
+      object 3 spline layer=Q weight=byblock :
+      object 4 spline layer=Q :
+    end
+    insert 1 S layer=P :
+    insert 2 S layer=Q :
+    sheet All
+
+    """
+  expect report_of(text, "").contains("  Q -> R: spline matches no rule\n    S/2 S/3 S/4 S/1\n")
+}
+
 test "a long list of objects is wrapped, and none is dropped" {
   labels = List.filled_by(100, number => "Door/{number}")
-  text = findings_section("Title", Map.of_pairs([("finding", Set.of(labels))]))
+  var listing = Listing {}
+  for label in labels { listing.add(label) }
+  finding = Finding { topic: :overrides, text: "finding" }
+  text = findings_section(:overrides, Map.of_pairs([(finding, listing)]))
   lines = text.lines()
   expect lines.all(line => line.size <= 100)
   expect lines[2..].map(line => line.trim()).join(" ") == labels.join(" ")
