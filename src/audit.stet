@@ -3,6 +3,7 @@
 import unicode { name_key }
 import ./accents { without_accents }
 import ./appearance { Appearance, appearance_of }
+import ./batches { form_of }
 import ./drawing { Drawing, Object, layer_zero }
 import ./guarantees {
   assigned_layer, has_acceptable_symbols, has_only_client_layers, is_faithful, is_name_for,
@@ -30,6 +31,12 @@ pub type Difference =
 // An insert, as it is in each drawing.
 data InsertPair { symbol: Text, placement: Int, new_symbol: Text, new_outer: Appearance }
 
+// A batch of an original symbol, and a form that some of its objects have now.
+data Rewrite { batch: Int, new_form: Object }
+
+// The id of the first object that has each.
+type Rewrites = Map<Rewrite, Text>
+
 type Audit {
   survey: read Survey,
   standard: read Standard,
@@ -46,26 +53,28 @@ pub fn check_conversion(original: Drawing, survey: Survey, standard: Standard, c
 
   var audit = Audit { survey, standard, converted }, done = 0
   top_level = appearance.top_level(converted.sheets.size)
-  audit.compare(original.objects, survey.top_level, converted.objects, top_level)
+  check_ids_and_geometry(original.objects, converted.objects)
+  audit.compare_top_level(top_level)
+
+  var rewrites_by_symbols = Map<(Text, Text), Rewrites>()
   while done < audit.inserts.size {
     invariant audit.is_about(survey, standard, converted) and 0 <= done <= audit.inserts.size
-    invariant audit.has_compared_all(
-      original.objects,
-      survey.top_level,
-      converted.objects,
-      paper(converted),
-    )
+    invariant audit.has_compared_top_level(paper(converted))
+    invariant every (symbol, new_symbol), rewrites in rewrites_by_symbols {
+      are_rewrites_of(rewrites, symbol, new_symbol, original, survey, converted)
+    }
+
     invariant every at in 0..done { audit.has_entered(audit.inserts.key_at(at), original) }
 
     pair = copy audit.inserts.key_at(done)
-    audit.compare(
-      original.symbols[pair.symbol],
-      survey.batches[pair.symbol].numbers.map(
-        batch => survey.placements[pair.placement].members[batch]
-      ),
-      converted.symbols[pair.new_symbol],
-      pair.new_outer,
-    )
+    symbols = (pair.symbol, pair.new_symbol)
+    if not rewrites_by_symbols.has(symbols) {
+      new_objects = converted.symbols[pair.new_symbol]
+      check_ids_and_geometry(original.symbols[pair.symbol], new_objects)
+      rewrites_by_symbols[symbols] = find_rewrites(survey.batches[pair.symbol].numbers, new_objects)
+    }
+
+    audit.compare_members(pair, rewrites_by_symbols[symbols])
     done += 1
   }
 
@@ -74,51 +83,73 @@ pub fn check_conversion(original: Drawing, survey: Survey, standard: Standard, c
   proof audit_is_complete(audit, original)
 }
 
-fn Audit.compare(
-  edit self,
-  objects: [Object],
-  placements: [Int],
-  new_objects: [Object],
-  new_outer: Appearance,
-) {
-  claim @extends(old self)
-  claim if succeeds {
-    @has_compared_all(objects, placements, new_objects, new_outer)
-  }
+fn check_ids_and_geometry(objects: [Object], new_objects: [Object]) {
+  claim if succeeds { have_same_ids_and_geometry(objects, new_objects) }
 
   if objects.size != new_objects.size { fail Difference.object_count }
 
-  for index, object in objects {
-    invariant every at in 0..index {
-      placements.get(at) is some(placement)
-        and @has_compared(objects[at], placement, new_objects[at], new_outer)
+  for at, object in objects {
+    if new_objects[at].id != object.id or new_objects[at].geometry != object.geometry {
+      fail Difference.object(object.id)
     }
-
-    @compare_object(object, placements[index], new_objects[index], new_outer)
   }
 }
 
+fn find_rewrites(batch_numbers: [Int], new_objects: [Object]) -> Rewrites {
+  claim has_each_rewrite(result, batch_numbers, new_objects)
+
+  var rewrites: Rewrites = Map()
+  for at, new_object in new_objects {
+    rewrite = Rewrite { batch: batch_numbers[at], new_form: form_of(new_object) }
+    if not rewrites.has(rewrite) { rewrites[rewrite] = new_object.id }
+  }
+
+  rewrites
+}
+
+fn Audit.compare_top_level(edit self, new_outer: Appearance) {
+  claim @extends(old self)
+  claim if succeeds { @has_compared_top_level(new_outer) }
+
+  for index, new_object in @converted.objects {
+    invariant every at in 0..index {
+      @survey.top_level.get(at) is some(placement)
+        and @has_compared(placement, @converted.objects[at], new_outer)
+    }
+
+    @compare_object(new_object.id, @survey.top_level[index], new_object, new_outer)
+  }
+}
+
+fn Audit.compare_members(edit self, pair: InsertPair, rewrites: Rewrites) {
+  claim @extends(old self)
+  claim if succeeds { @has_compared_members(pair, rewrites) }
+
+  for rewrite, id in rewrites {
+    placement = @survey.placements[pair.placement].members[rewrite.batch]
+    @compare_object(id, placement, rewrite.new_form, pair.new_outer)
+  }
+}
+
+// Compares all but the id and the geometry.
 fn Audit.compare_object(
   edit self,
-  object: Object,
+  id: Text,
   placement: Int,
   new_object: Object,
   new_outer: Appearance,
 ) {
   claim @extends(old self)
-  claim if succeeds { @has_compared(object, placement, new_object, new_outer) }
-
-  id = object.id
-  if new_object.id != id or new_object.geometry != object.geometry { fail Difference.object(id) }
+  claim if succeeds { @has_compared(placement, new_object, new_outer) }
 
   before = @survey.placements[placement]
   after = appearance_of(new_object, new_outer, @converted.layers)
   if after.hidden_on != before.appearance.hidden_on { fail Difference.visibility(id) }
   if after.style != before.appearance.style { fail Difference.style(id) }
 
-  if object.content is :insert(symbol) and new_object.content is :insert(new_symbol) {
+  if before.content is :insert(symbol) and new_object.content is :insert(new_symbol) {
     @inserts.put(InsertPair { symbol, placement, new_symbol, new_outer: after })
-  } else if new_object.content != object.content {
+  } else if new_object.content != before.content {
     fail Difference.object(id)
   }
 

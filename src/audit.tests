@@ -142,6 +142,30 @@ test "a layer has the client's style, even if its objects override it" {
   ) fails Difference.layer_style("WALL-A")
 }
 
+test "a slip in one of a batch's objects is found, though the others are right" {
+  text = """
+    layer WALL
+    symbol S
+      object 1 line layer=WALL : 1,1
+      object 2 line layer=WALL : 2,2
+      object 3 line layer=WALL : 3,3
+    end
+    insert 4 S layer=WALL :
+    sheet All
+
+    """
+  drawing = read_drawing(text)
+  standard = read_standard("layer WALL\nreview CHECK\nrule -> WALL")
+  survey = survey_drawing(drawing, standard)
+  id: Text = each("1", "2", "3")
+  restyled = read_drawing(text.replace(": {id}", "color=red : {id}"))
+  expect check_conversion(drawing, survey, standard, restyled) fails Difference.style(id)
+  moved = read_drawing(text.replace(": {id}", ": 9"))
+  expect check_conversion(drawing, survey, standard, moved) fails Difference.object(id)
+  harmless = read_drawing(text.replace(": {id}", "color=white : {id}"))
+  check_conversion(drawing, survey, standard, harmless)
+}
+
 type Slip = layer | setting | content | geometry | id | lost | swapped | layer_style | sheet
 
 // Some slips are harmless, such as a setting that gives the same style in another way.

@@ -240,7 +240,7 @@ fn cost_of(sample: Sample, copies: Int, lots: Int) -> Cost {
 
 test "large symbols on many layers cost no more than each apart, but for their report" (seed: u64) {
   sample = busy_sample(seed)
-  apart = cost_of(sample, 16, 1).work + cost_of(sample, 1, 16).work
+  apart = cost_of(sample, 16, 1).work + cost_of(sample, 1, 16).work - cost_of(sample, 1, 1).work
   together = cost_of(sample, 16, 16)
-  expect together.work <= apart + 20 * together.report_size
+  expect together.work <= apart + 10 * together.report_size
 }

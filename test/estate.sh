@@ -9,7 +9,8 @@ convert() {
     print "layer ALV\nlayer RED color=red\nsymbol CASA"
     for (o = 0; o < 50000; o++) printf "object %d line layer=%s : %d,0\n", o, layer, o
     print "end"
-    for (l = 0; l < 2000; l++) printf "layer LOTE%d\ninsert %d CASA layer=LOTE%d :\n", l, l, l % used
+    for (l = 0; l < 2000; l++)
+      printf "layer LOTE%04d\ninsert %d CASA layer=LOTE%04d :\n", l, l, l % used
     for (s = 0; s < 100; s++) print "sheet F" s
   }' > "$1.drawing"
   (ulimit -t 10; "$PROGRAM" "$1.drawing" -s standard -o "$1.out" > "$1.report") ||
@@ -21,6 +22,6 @@ for layer in ALV 0 RED; do
   convert one "$layer" 1
   convert many "$layer" 2000
   cmp one.out many.out
-  grep -v '^ *LOTE[1-9]' many.report | cmp - one.report
+  grep -v '^ *LOTE0*[1-9]' many.report | cmp - one.report
   [ "$(grep -c LOTE many.report)" = 2000 ]
 done

@@ -18,7 +18,6 @@ spec fn Audit.is_about(self, survey: Survey, standard: Standard, converted: Draw
 
 spec fn Audit.has_compared(
   self,
-  object: Object,
   placement: Int,
   new_object: Object,
   new_outer: Appearance,
@@ -26,45 +25,74 @@ spec fn Audit.has_compared(
   opaque
   before = @survey.placements.get(placement) else return false
   after = printed(new_object, new_outer, @converted.layers) else return false
-  new_object.id == object.id
-    and new_object.geometry == object.geometry
-    and is_same_kind(object.content, new_object.content)
+  is_same_kind(before.content, new_object.content)
     and after.hidden_on == before.appearance.hidden_on
     and after.style == before.appearance.style
     and @group_by_layer.get(after.layer) == group_of(before, @standard)
-    and if object.content is :insert(symbol) and new_object.content is :insert(new_symbol) {
+    and if before.content is :insert(symbol) and new_object.content is :insert(new_symbol) {
       @inserts.has(InsertPair { symbol, placement, new_symbol, new_outer: after })
     }
 }
 
-spec fn Audit.has_compared_all(
-  self,
-  objects: [Object],
-  placements: [Int],
-  new_objects: [Object],
-  new_outer: Appearance,
-) -> Bool {
-  new_objects.size == objects.size and every index, object in objects {
-    placements.get(index) is some(placement)
-      and @has_compared(object, placement, new_objects[index], new_outer)
+spec fn Audit.has_compared_top_level(self, new_outer: Appearance) -> Bool {
+  every at, new_object in @converted.objects {
+    @survey.top_level.get(at) is some(placement) and @has_compared(placement, new_object, new_outer)
   }
+}
+
+spec fn Audit.has_compared_rewrite(self, pair: InsertPair, rewrite: Rewrite) -> Bool {
+  @survey.placements.get(pair.placement) is some(insert)
+    and insert.members.get(rewrite.batch) is some(placement)
+    and @has_compared(placement, rewrite.new_form, pair.new_outer)
+}
+
+spec fn Audit.has_compared_members(self, pair: InsertPair, rewrites: Rewrites) -> Bool {
+  every rewrite, _ in rewrites { @has_compared_rewrite(pair, rewrite) }
+}
+
+spec fn have_same_ids_and_geometry(objects: [Object], new_objects: [Object]) -> Bool {
+  new_objects.size == objects.size and every at, object in objects {
+    new_objects[at].id == object.id and new_objects[at].geometry == object.geometry
+  }
+}
+
+spec fn has_each_rewrite(rewrites: Rewrites, batch_numbers: [Int], new_objects: [Object]) -> Bool {
+  every at, new_object in new_objects {
+    batch_numbers.get(at) is some(batch)
+      and rewrites.has(Rewrite { batch, new_form: form_of(new_object) })
+  }
+}
+
+spec fn are_rewrites_of(
+  rewrites: Rewrites,
+  symbol: Text,
+  new_symbol: Text,
+  original: Drawing,
+  survey: Survey,
+  converted: Drawing,
+) -> Bool {
+  original.symbols.get(symbol) is some(objects)
+    and survey.batches.get(symbol) is some(batches)
+    and converted.symbols.get(new_symbol) is some(new_objects)
+    and have_same_ids_and_geometry(objects, new_objects)
+    and has_each_rewrite(rewrites, batches.numbers, new_objects)
 }
 
 spec fn Audit.has_entered(self, pair: InsertPair, original: Drawing) -> Bool {
   original.symbols.get(pair.symbol) is some(objects)
-    and @survey.placements.get(pair.placement) is some(placement)
+    and @survey.batches.get(pair.symbol) is some(batches)
     and @converted.symbols.get(pair.new_symbol) is some(new_objects)
-    and @has_compared_all(objects, placement.members, new_objects, pair.new_outer)
+    and have_same_ids_and_geometry(objects, new_objects)
+    and every at, new_object in new_objects {
+      batches.numbers.get(at) is some(batch)
+        and @has_compared_rewrite(pair, Rewrite { batch, new_form: form_of(new_object) })
+    }
 }
 
 spec fn Audit.has_finished(self, original: Drawing) -> Bool {
   @survey.describes(original, @standard)
-    and @has_compared_all(
-      original.objects,
-      @survey.top_level,
-      @converted.objects,
-      paper(@converted),
-    )
+    and have_same_ids_and_geometry(original.objects, @converted.objects)
+    and @has_compared_top_level(paper(@converted))
     and every pair in @inserts { @has_entered(pair, original) }
 }
 
