@@ -11,9 +11,24 @@ pub data Batches {
 
 pub fn form_of(object: Object) -> Object { Object { ..object, id: "", geometry: "" } }
 
+// Each object is in a batch that has its form, and no batch is empty.
+pub spec fn Batches.divide(self, objects: [Object]) -> Bool {
+  @numbers.size == objects.size
+    and (every at, object in objects { @forms.get(@numbers[at]) == form_of(object) })
+    and every batch in 0..@forms.size { @numbers.has(batch) }
+}
+
 pub fn batches_of(objects: [Object]) -> Batches {
+  claim result.divide(objects)
+
   var forms = Set<Object>(), numbers = List<Int>()
-  for object in objects {
+  for done, object in objects {
+    invariant numbers.size == done and every at, batch in numbers {
+      0 <= batch < forms.size and forms.key_at(batch) == form_of(objects[at])
+    }
+
+    invariant every batch in 0..forms.size { numbers.has(batch) }
+
     form = form_of(object)
     number = forms.position(form) else forms.size
     if number == forms.size { forms.put(form) }

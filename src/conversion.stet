@@ -1,6 +1,5 @@
 // Builds the remapped drawing from a survey of the original.
 import ./appearance { Appearance }
-import ./batches { Batches }
 import ./choices { Choices, Goal, reaches }
 import ./drawing { Content, Drawing, Object }
 import ./guarantees {
@@ -99,11 +98,7 @@ fn Conversion.convert_symbols(edit self, original: Drawing, survey: Survey, stan
 }
 
 fn inserts_by_symbol(survey: Survey) -> Map<Text, List<Int>> {
-  claim every symbol, inserts in result {
-    every number in inserts {
-      survey.placements.get(number) is some(placement) and placement.content == :insert(symbol)
-    }
-  }
+  claim every symbol, inserts in result { are_inserts_of(inserts, symbol, survey) }
 
   claim every number, placement in survey.placements {
     if placement.content is :insert(symbol) {
@@ -180,18 +175,18 @@ fn Conversion.add_versions(
   survey: Survey,
   edit names: SymbolNames,
 ) {
-  proved require are_apart(inserts, survey)
+  proved require are_inserts_of(inserts, symbol, survey), are_apart(inserts, survey)
   proved require names.cover(@drawing)
   claim @only_changes(inserts, old self)
   claim every insert in inserts { @has_defined(insert, members, survey) }
   claim names.cover(@drawing)
 
   first_name = names.give_first(symbol)
-  batches = survey.batches[symbol]
-  versions = @plan_versions(batches.forms, inserts, survey)
+  forms = survey.batches[symbol].forms
+  versions = @plan_versions(forms, inserts, survey)
   for index, version in versions {
     invariant @only_changes(inserts, old self)
-    invariant every each in versions { @is_served(each, batches.forms, survey) }
+    invariant every each in versions { @is_served(each, forms, survey) }
     invariant every at in 0..index {
       every insert in versions[at].inserts { @has_defined(insert, members, survey) }
     }
@@ -200,7 +195,7 @@ fn Conversion.add_versions(
     invariant if index == 0 { not @drawing.symbols.has(first_name) }
 
     name = if index == 0 { first_name } else { names.give_numbered(first_name) }
-    @add_version(name, members, batches, version, proof_only(survey))
+    @add_version(name, symbol, members, version, survey)
     @versions[symbol].push(name)
   }
 }
@@ -208,17 +203,20 @@ fn Conversion.add_versions(
 fn Conversion.add_version(
   edit self,
   name: Text,
+  symbol: Text,
   members: [Object],
-  batches: Batches,
   version: Version,
-  survey: ProofOnly<Survey>,
+  survey: Survey,
 ) {
   proved require not @drawing.symbols.has(name)
-  proved require @is_served(version, batches.forms, survey), are_apart(version.inserts, survey)
+  proved require survey.batches.has(symbol)
+    and @is_served(version, survey.batches[symbol].forms, survey)
+  proved require are_inserts_of(version.inserts, symbol, survey), are_apart(version.inserts, survey)
   claim @only_changes(version.inserts, old self)
   claim every insert in version.inserts { @has_defined(insert, members, survey) }
   claim every other, _ in @drawing.symbols { other == name or (old @drawing.symbols).has(other) }
 
+  batches = survey.batches[symbol]
   @drawing.symbols[name] =
     List.filled_by(members.size, at => version.members[batches.numbers[at]].rewrite(members[at]))
   for insert in version.inserts { @outcomes[insert].content = :insert(name) }

@@ -40,11 +40,21 @@ pub data Survey {
 pub spec fn Survey.number_at(self, address: Address) -> Int? {
   match address {
     :top_level(index) => @top_level.get(index)
-    :inside(around, index) => {
-      insert = try @placements.get(try @number_at(around))
-      :insert(symbol) = insert.content else return none
-      insert.members.get(try (try @batches.get(symbol)).numbers.get(index))
-    }
+    :inside(around, index) => @member_of(try @number_at(around), index)
+  }
+}
+
+// The placement of the object that has this position in an insert's symbol.
+pub spec fn Survey.member_of(self, insert: Int, index: Int) -> Int? {
+  placement = try @placements.get(insert)
+  placement.members.get(try @batch_numbers(placement).get(index))
+}
+
+pub spec fn Survey.batch_numbers(self, placement: Placement) -> [Int] {
+  if placement.content is :insert(symbol) and @batches.get(symbol) is some(batches) {
+    batches.numbers
+  } else {
+    []
   }
 }
 
@@ -70,8 +80,14 @@ pub spec fn Survey.describes(self, drawing: Drawing, standard: Standard) -> Bool
 
 // Each placement stands for some object, so an unused symbol never calls for a review.
 pub spec fn Survey.has_no_strays(self) -> Bool {
-  every number in 0..@placements.size {
+  @has_no_empty_batch() and every number in 0..@placements.size {
     any address: Address { @number_at(address) == number }
+  }
+}
+
+spec fn Survey.has_no_empty_batch(self) -> Bool {
+  every placement in @placements {
+    every batch in 0..placement.members.size { @batch_numbers(placement).has(batch) }
   }
 }
 
@@ -86,6 +102,8 @@ pub fn survey_drawing(drawing: Drawing, standard: Standard) -> Survey {
     surveyor.lists_by_symbol[name] = mapping.lists_matching(surveyor.lists, name)
   }
 
+  prove are_batches_of(batches, drawing)
+
   outer = appearance.top_level(drawing.sheets.size)
   top_level = surveyor.place(drawing.objects, outer, [], :unclassified)
 
@@ -95,7 +113,7 @@ pub fn survey_drawing(drawing: Drawing, standard: Standard) -> Survey {
     invariant surveyor.knows_lists(standard)
     invariant surveyor.has_placed(top_level, drawing.objects, paper(drawing), [], :unclassified)
     invariant every number, placement in placements {
-      surveyor.has_examined(number, placement, standard)
+      surveyor.has_examined(number, placement, batches, standard)
     }
 
     // Each situation was met in the drawing or in an earlier one, which is why none is a stray.

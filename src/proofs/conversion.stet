@@ -63,8 +63,8 @@ spec fn narrows(fewer: Choices, more: Choices) -> Bool {
   }
 }
 
-spec fn Conversion.is_served(self, version: Version, members: [Object], survey: Survey) -> Bool {
-  version.members.size == members.size and every insert in version.inserts {
+spec fn Conversion.is_served(self, version: Version, forms: [Object], survey: Survey) -> Bool {
+  version.members.size == forms.size and every insert in version.inserts {
     @outcomes.get(insert) is some(outer)
       and survey.placements.get(insert) is some(placement)
       and every index, choices in version.members {
@@ -76,11 +76,11 @@ spec fn Conversion.is_served(self, version: Version, members: [Object], survey: 
 spec fn Conversion.are_versions_for(
   self,
   versions: [Version],
-  members: [Object],
+  forms: [Object],
   inserts: [Int],
   survey: Survey,
 ) -> Bool {
-  (every version in versions { @is_served(version, members, survey) })
+  (every version in versions { @is_served(version, forms, survey) })
     and (every version in versions {
       every insert in version.inserts { inserts.has(insert) }
     })
@@ -122,10 +122,13 @@ spec fn Conversion.has_written_all(
 // The insert names a symbol whose lines give each of its members their outcome.
 spec fn Conversion.has_defined(self, insert: Int, members: [Object], survey: Survey) -> Bool {
   @outcomes.get(insert) is some(outcome)
-    and survey.placements.get(insert) is some(placement)
     and outcome.content is :insert(version)
     and @drawing.symbols.get(version) is some(lines)
-    and @has_written_all(lines, members, placement.members, outcome.appearance)
+    and lines.size == members.size
+    and every index, line in lines {
+      survey.member_of(insert, index) is some(member)
+        and @has_written(line, members[index], member, outcome.appearance)
+    }
 }
 
 spec fn Conversion.has_settled(self, number: Int, original: Drawing, survey: Survey) -> Bool {
@@ -134,6 +137,12 @@ spec fn Conversion.has_settled(self, number: Int, original: Drawing, survey: Sur
     :shape(_) => @outcomes.get(number) is some(outcome) and outcome.content == placement.content
     :insert(symbol) =>
       original.symbols.get(symbol) is some(members) and @has_defined(number, members, survey)
+  }
+}
+
+spec fn are_inserts_of(inserts: [Int], symbol: Text, survey: Survey) -> Bool {
+  every insert in inserts {
+    survey.placements.get(insert) is some(placement) and placement.content == :insert(symbol)
   }
 }
 
@@ -167,8 +176,9 @@ proof fn members_come_first(original: Drawing, survey: Survey, standard: Standar
   } by {
     if survey.number_at(address) is some(number)
         and survey.placements.get(number) is some(placement) {
-      prove every index, member in placement.members {
-        survey.number_at(:inside(address, index)) == member
+      prove every batch, member in placement.members {
+        survey.batch_numbers(placement).find(batch) is some(index)
+          and survey.number_at(:inside(address, index)) == member
           and placed_at(original, :inside(address, index)) is not none
       }
     }

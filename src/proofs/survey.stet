@@ -114,7 +114,13 @@ proof fn verdict_fits(
   statuses.status_is_right(standard.status_lines, facts, situation.outer_status, object, outer)
 }
 
-spec fn Surveyor.has_examined(self, number: Int, placement: Placement, standard: Standard) -> Bool {
+spec fn Surveyor.has_examined(
+  self,
+  number: Int,
+  placement: Placement,
+  batches: Map<Text, Batches>,
+  standard: Standard,
+) -> Bool {
   if not 0 <= number < @situations.size { return false }
   situation = @situations.key_at(number)
   placement.content == situation.content
@@ -122,10 +128,10 @@ spec fn Surveyor.has_examined(self, number: Int, placement: Placement, standard:
     and situation.deserves(placement.verdict, standard, @lists)
     and match situation.content {
       :shape(_) => placement.members.size == 0
-      :insert(symbol) => @drawing.symbols.get(symbol) is some(objects)
+      :insert(symbol) => batches.get(symbol) is some(inner)
         and situation.status(standard, @lists) is some(status)
         and @has_placed(
-          placement.members, objects, situation.appearance, situation.matched_lists, status,
+          placement.members, inner.forms, situation.appearance, situation.matched_lists, status,
         )
     }
 }
@@ -135,11 +141,20 @@ spec fn is_reached(number: Int, top_level: [Int], placements: [Placement]) -> Bo
     or any earlier, placement in placements { earlier < number and placement.members.has(number) }
 }
 
+spec fn are_batches_of(batches: Map<Text, Batches>, drawing: Drawing) -> Bool {
+  every symbol, inner in batches {
+    drawing.symbols.get(symbol) is some(objects) and inner.divide(objects)
+  }
+}
+
 spec fn Surveyor.has_finished(self, survey: Survey, standard: Standard) -> Bool {
   @knows_lists(standard)
+    and are_batches_of(survey.batches, @drawing)
     and @has_placed(survey.top_level, @drawing.objects, paper(@drawing), [], :unclassified)
     and survey.placements.size == @situations.size
-    and every number, placement in survey.placements { @has_examined(number, placement, standard) }
+    and every number, placement in survey.placements {
+      @has_examined(number, placement, survey.batches, standard)
+    }
 }
 
 proof fn situation_fits(surveyor: Surveyor, survey: Survey, standard: Standard, address: Address) {
@@ -201,16 +216,30 @@ proof fn has_an_address(survey: Survey, number: Int) {
     is_reached(each, survey.top_level, survey.placements)
   }
 
-  require 0 <= number < survey.placements.size
+  require survey.has_no_empty_batch(), 0 <= number < survey.placements.size
   decreases number
   claim any address: Address { survey.number_at(address) == number }
 
   if survey.top_level.find(number) is some(index) {
     prove survey.number_at(:top_level(index)) == number
-  } else {
-    if survey.placements.find_where(placement => placement.members.has(number)) is some(insert)
-        and survey.placements[insert].members.find(number) is some(index) {
-      has_an_address(survey, insert)
+  } else if survey.placements.find_where(placement => placement.members.has(number))
+      is some(insert) {
+    has_an_address(survey, insert)
+    member_has_an_address(survey, insert, number)
+  }
+}
+
+proof fn member_has_an_address(survey: Survey, insert: Int, number: Int) {
+  require survey.has_no_empty_batch()
+  require survey.placements.get(insert) is some(placement) and placement.members.has(number)
+  require any around: Address { survey.number_at(around) == insert }
+  claim any address: Address { survey.number_at(address) == number }
+
+  placement = survey.placements[insert]
+  if placement.members.find(number) is some(batch) {
+    prove survey.batch_numbers(placement).has(batch)
+    if survey.batch_numbers(placement).find(batch) is some(index) {
+      prove survey.member_of(insert, index) == number
       prove every around: Address {
         if survey.number_at(around) == insert { survey.number_at(:inside(around, index)) == number }
       }
