@@ -239,7 +239,6 @@ proof fn member_has_an_address(survey: Survey, insert: Int, number: Int) {
   if placement.members.find(number) is some(batch) {
     prove survey.batch_numbers(placement).has(batch)
     if survey.batch_numbers(placement).find(batch) is some(index) {
-      prove survey.member_of(insert, index) == number
       prove every around: Address {
         if survey.number_at(around) == insert { survey.number_at(:inside(around, index)) == number }
       }
