@@ -200,8 +200,17 @@ copied symbols, and with each other once their accents are gone. The report has 
 model expects.
 
 ## Time and memory
-A drawing of a million objects (73 MB) took about 10 seconds and 1.2 GB of memory. Three unusual
-kinds of drawing are much slower for their size, and no limit is set on them:
+A drawing of a million objects (73 MB) took about 10 seconds and 1 GB of memory. A symbol of 50,000
+lines that's inserted on 2,000 layers took 0.2 seconds, since objects that differ only in id and
+geometry are handled together.
+
+Five unusual kinds of drawing are much slower for their size, and no limit is set on them:
+- The report lists a symbol's objects again for each override that they inherit. With 50,000
+  `byblock` lines, inserted in 255 colors on each of 10 layers, it was 144 MB and took 2 seconds. With
+  those lines on layer 0, it was 1.4 GB, and took 15 seconds and 4 GB.
+- A symbol's objects that differ in kind, layer or style, or in the symbol that they insert, are still
+  looked at for each layer and style that it's inserted in. 2,000 lines in 2,000 colors, inserted on
+  2,000 layers, took 5 seconds.
 - Nested symbols that each have a rule of their own are looked into once for each path, so that a
   conflict can list all its rules. 200 symbols, five deep, took 5 seconds and 370 MB. One rule that
   lists them all takes no time. Status lines are treated the same way.
