@@ -1,10 +1,7 @@
 # Notes
 
 ## Open questions
-- Under `symbols unaccented`, what should become of two delivered symbols that would have one name,
-  such as SOFÁ and SOFA, or AVÔ and avó? Merging them would break rules 1 and 2, and writing both
-  rule 9. So for now one takes a number, as in SOFA_2, and the report lists it. Would you rather have
-  the drawing refused?
+None.
 
 ## Rules that must always hold
 1. Every sheet shows exactly the same objects after conversion.

@@ -140,6 +140,10 @@ harmless, and any other line that begins with `symbols` is refused.
 and SOFÁ takes the next free number, as in SOFA_2. Of AVÔ and AVÓ, the first that's written becomes
 AVO. "Renamed symbols" says which is which.
 
+**Those numbers can change between deliveries.** SOFÁ is SOFA until a revision also places SOFA, and
+AVÔ and AVÓ swap names if their definitions swap places. So check "Renamed symbols" before the client
+combines two deliveries.
+
 ## What's proved
 The proofs start from the drawing and the standard as the program read them. **Reading them is only
 tested,** so a line that was skipped or misread would get past both the proofs and the audit below.
