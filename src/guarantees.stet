@@ -1,4 +1,4 @@
-// Rules 1 to 6 of NOTES.md, stated of every object of the flattened drawings, and rule 11. They
+// Rules 1 to 6 of NOTES.md, stated of every object of the flattened drawings, and rule 10. They
 // leave out that objects for review are listed, which is about the report.
 import unicode { name_key }
 import ./accents { is_unaccented }
@@ -179,7 +179,7 @@ pub spec fn is_numbered(name: [u8], base: [u8]) -> Bool {
     and every at in base.size + 1..name.size { name[at] is '0'..='9' }
 }
 
-// Rule 11: if the standard asks, no symbol's name has an accent on a letter from A to Z.
+// Rule 10: if the standard asks, no symbol's name has an accent on a letter from A to Z.
 pub spec fn has_acceptable_symbols(converted: Drawing, standard: Standard) -> Bool {
   if standard.wants_unaccented_symbols {
     every name, _ in converted.symbols { is_unaccented(name) }

@@ -34,7 +34,7 @@ claim before io.save(path, _, is_durable) {
   }
 }
 
-// What's saved keeps rules 1 to 6 and 11, for the drawing and the standard that were loaded.
+// What's saved keeps rules 1 to 6 and 10, for the drawing and the standard that were loaded.
 claim before io.save(_, saved, _) {
   last load<Drawing> returned original
     and last load<Standard> returned standard
