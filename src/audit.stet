@@ -71,10 +71,11 @@ pub fn check_conversion(original: Drawing, survey: Survey, standard: Standard, c
     if not rewrites_by_symbols.has(symbols) {
       new_objects = converted.symbols[pair.new_symbol]
       check_ids_and_geometry(original.symbols[pair.symbol], new_objects)
-      rewrites_by_symbols[symbols] = find_rewrites(survey.batches[pair.symbol].numbers, new_objects)
+      rewrites_by_symbols[symbols] =
+        find_rewrites(survey.batches[pair.symbol].batch_by_object, new_objects)
     }
 
-    audit.compare_members(pair, rewrites_by_symbols[symbols])
+    audit.compare_batches(pair, rewrites_by_symbols[symbols])
     done += 1
   }
 
@@ -95,12 +96,12 @@ fn check_ids_and_geometry(objects: [Object], new_objects: [Object]) {
   }
 }
 
-fn find_rewrites(batch_numbers: [Int], new_objects: [Object]) -> Rewrites {
-  claim has_each_rewrite(result, batch_numbers, new_objects)
+fn find_rewrites(batch_by_object: [Int], new_objects: [Object]) -> Rewrites {
+  claim has_each_rewrite(result, batch_by_object, new_objects)
 
   var rewrites: Rewrites = Map()
   for at, new_object in new_objects {
-    rewrite = Rewrite { batch: batch_numbers[at], new_form: form_of(new_object) }
+    rewrite = Rewrite { batch: batch_by_object[at], new_form: form_of(new_object) }
     if not rewrites.has(rewrite) { rewrites[rewrite] = new_object.id }
   }
 
@@ -121,12 +122,12 @@ fn Audit.compare_top_level(edit self, new_outer: Appearance) {
   }
 }
 
-fn Audit.compare_members(edit self, pair: InsertPair, rewrites: Rewrites) {
+fn Audit.compare_batches(edit self, pair: InsertPair, rewrites: Rewrites) {
   claim @extends(old self)
-  claim if succeeds { @has_compared_members(pair, rewrites) }
+  claim if succeeds { @has_compared_batches(pair, rewrites) }
 
   for rewrite, id in rewrites {
-    placement = @survey.placements[pair.placement].members[rewrite.batch]
+    placement = @survey.placements[pair.placement].placement_by_batch[rewrite.batch]
     @compare_object(id, placement, rewrite.new_form, pair.new_outer)
   }
 }

@@ -15,7 +15,7 @@ test "objects share a batch only if they differ in nothing but id and geometry" 
 
     """).objects
   batches = batches_of(objects)
-  expect batches.numbers == [0, 1, 2, 3, 4, 0]
-  expect batches.positions == [[0, 5], [1], [2], [3], [4]]
-  expect batches.forms == objects[..5].map(object => form_of(object))
+  expect batches.batch_by_object == [0, 1, 2, 3, 4, 0]
+  expect batches.positions_by_batch == [[0, 5], [1], [2], [3], [4]]
+  expect batches.form_by_batch == objects[..5].map(object => form_of(object))
 }

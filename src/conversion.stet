@@ -30,7 +30,7 @@ pub fn convert(original: Drawing, survey: Survey, standard: Standard) -> Convers
   proved require survey.describes(original, standard), survey.has_no_strays()
   claim if succeeds { is_faithful(original, standard, result.drawing) }
 
-  proof members_come_first(original, survey, standard)
+  proof contents_come_first(original, survey, standard)
   var conversion = plan_layers(original, survey, standard)
   conversion.convert_symbols(original, survey, standard)
 
@@ -74,7 +74,7 @@ fn plan_layers(original: Drawing, survey: Survey, standard: Standard) -> Convers
 
 // Inner symbols come first, so an insert's version is settled before the insert is written.
 fn Conversion.convert_symbols(edit self, original: Drawing, survey: Survey, standard: Standard) {
-  proved require has_members_first(survey, original), @has_no_symbols_yet(survey)
+  proved require has_contents_first(survey, original), @has_no_symbols_yet(survey)
   claim @keeps_plan(old self)
   claim has_acceptable_symbols(@drawing, standard)
   claim every number in 0..survey.placements.size { @has_settled(number, original, survey) }
@@ -90,10 +90,10 @@ fn Conversion.convert_symbols(edit self, original: Drawing, survey: Survey, stan
     }
 
     name = original.symbols.key_at(done)
-    members = original.symbols[name]
+    objects = original.symbols[name]
     @versions[name] = []
     inserts = inserts_of.get(name) else continue
-    @add_versions(name, members, inserts, survey, edit names)
+    @add_versions(name, objects, inserts, survey, edit names)
   }
 }
 
@@ -114,48 +114,53 @@ fn inserts_by_symbol(survey: Survey) -> Map<Text, List<Int>> {
   inserts_of
 }
 
-// One definition of a symbol, as choices for each batch, and the placements of the inserts that it
-// serves.
-data Version { members: List<Choices>, inserts: List<Int> }
+// One definition of a symbol, and the placements of the inserts that it serves.
+data Version { choices_by_batch: List<Choices>, inserts: List<Int> }
 
 // Each insert joins the first version that can serve it too, or else starts a new one.
 fn Conversion.plan_versions(
   self,
-  forms: [Object],
+  form_by_batch: [Object],
   inserts: [Int],
   survey: Survey,
 ) -> List<Version> {
-  claim @are_versions_for(result, forms, inserts, survey)
+  claim @are_versions_for(result, form_by_batch, inserts, survey)
 
   var versions = List<Version>()
   for done, insert in inserts {
-    invariant @are_versions_for(versions, forms, inserts[..done], survey)
+    invariant @are_versions_for(versions, form_by_batch, inserts[..done], survey)
 
-    placed = survey.placements[insert].members
+    placement_by_batch = survey.placements[insert].placement_by_batch
     outer = @outcomes[insert].appearance
-    needs = List.filled_by(forms.size, index => @choices_for(forms[index], placed[index], outer))
-    if edit versions.first_where(version => version.can_serve(needs)) is some(version) {
-      version.serve(insert, needs)
+    needs_by_batch = List.filled_by(form_by_batch.size, batch => {
+      @choices_for(form_by_batch[batch], placement_by_batch[batch], outer)
+    })
+
+    if edit versions.first_where(version => version.can_serve(needs_by_batch)) is some(version) {
+      version.serve(insert, needs_by_batch)
     } else {
-      versions.push(Version { members: needs, inserts: [insert] })
+      versions.push(Version { choices_by_batch: needs_by_batch, inserts: [insert] })
     }
   }
 
   versions
 }
 
-fn Version.can_serve(self, needs: [Choices]) -> Bool {
-  every index, need in needs { @members[index].overlaps(need) }
+fn Version.can_serve(self, needs_by_batch: [Choices]) -> Bool {
+  every batch, need in needs_by_batch { @choices_by_batch[batch].overlaps(need) }
 }
 
-fn Version.serve(edit self, insert: Int, needs: [Choices]) {
-  proved require needs.size == @members.size and @can_serve(needs)
-  claim @inserts == old @inserts + [insert] and @members.size == needs.size
-  claim every index, shared in @members {
-    narrows(shared, needs[index]) and narrows(shared, (old @members)[index])
+fn Version.serve(edit self, insert: Int, needs_by_batch: [Choices]) {
+  proved require needs_by_batch.size == @choices_by_batch.size and @can_serve(needs_by_batch)
+  claim @inserts == old @inserts + [insert] and @choices_by_batch.size == needs_by_batch.size
+  claim every batch, shared in @choices_by_batch {
+    narrows(shared, needs_by_batch[batch]) and narrows(shared, (old @choices_by_batch)[batch])
   }
 
-  @members = List.filled_by(needs.size, index => @members[index].shared_with(needs[index]))
+  @choices_by_batch = List.filled_by(
+    needs_by_batch.size,
+    batch => @choices_by_batch[batch].shared_with(needs_by_batch[batch]),
+  )
   @inserts.push(insert)
 }
 
@@ -170,7 +175,7 @@ fn Conversion.choices_for(self, object: Object, placement: Int, outer: Appearanc
 fn Conversion.add_versions(
   edit self,
   symbol: Text,
-  members: [Object],
+  objects: [Object],
   inserts: [Int],
   survey: Survey,
   edit names: SymbolNames,
@@ -178,24 +183,24 @@ fn Conversion.add_versions(
   proved require are_inserts_of(inserts, symbol, survey), are_apart(inserts, survey)
   proved require names.cover(@drawing)
   claim @only_changes(inserts, old self)
-  claim every insert in inserts { @has_defined(insert, members, survey) }
+  claim every insert in inserts { @has_defined(insert, objects, survey) }
   claim names.cover(@drawing)
 
   first_name = names.give_first(symbol)
-  forms = survey.batches[symbol].forms
-  versions = @plan_versions(forms, inserts, survey)
+  form_by_batch = survey.batches[symbol].form_by_batch
+  versions = @plan_versions(form_by_batch, inserts, survey)
   for index, version in versions {
     invariant @only_changes(inserts, old self)
-    invariant every each in versions { @is_served(each, forms, survey) }
+    invariant every each in versions { @is_served(each, form_by_batch, survey) }
     invariant every at in 0..index {
-      every insert in versions[at].inserts { @has_defined(insert, members, survey) }
+      every insert in versions[at].inserts { @has_defined(insert, objects, survey) }
     }
 
     invariant names.cover(@drawing) and names.has_given(first_name)
     invariant if index == 0 { not @drawing.symbols.has(first_name) }
 
     name = if index == 0 { first_name } else { names.give_numbered(first_name) }
-    @add_version(name, symbol, members, version, survey)
+    @add_version(name, symbol, objects, version, survey)
     @versions[symbol].push(name)
   }
 }
@@ -204,20 +209,22 @@ fn Conversion.add_version(
   edit self,
   name: Text,
   symbol: Text,
-  members: [Object],
+  objects: [Object],
   version: Version,
   survey: Survey,
 ) {
   proved require not @drawing.symbols.has(name)
   proved require survey.batches.has(symbol)
-    and @is_served(version, survey.batches[symbol].forms, survey)
+    and @is_served(version, survey.batches[symbol].form_by_batch, survey)
   proved require are_inserts_of(version.inserts, symbol, survey), are_apart(version.inserts, survey)
   claim @only_changes(version.inserts, old self)
-  claim every insert in version.inserts { @has_defined(insert, members, survey) }
+  claim every insert in version.inserts { @has_defined(insert, objects, survey) }
   claim every other, _ in @drawing.symbols { other == name or (old @drawing.symbols).has(other) }
 
-  batches = survey.batches[symbol]
-  @drawing.symbols[name] =
-    List.filled_by(members.size, at => version.members[batches.numbers[at]].rewrite(members[at]))
+  batch_by_object = survey.batches[symbol].batch_by_object
+  @drawing.symbols[name] = List.filled_by(objects.size, position => {
+    version.choices_by_batch[batch_by_object[position]].rewrite(objects[position])
+  })
+
   for insert in version.inserts { @outcomes[insert].content = :insert(name) }
 }

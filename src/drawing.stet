@@ -30,7 +30,7 @@ pub data Drawing {
 pub fn Drawing.has_inner_symbols_first(self) -> Bool {
   @objects.all(object => @is_before(object.content, @symbols.size))
     and every at in 0..@symbols.size {
-      @symbols.value_at(at).all(member => @is_before(member.content, at))
+      @symbols.value_at(at).all(object => @is_before(object.content, at))
     }
 }
 

@@ -151,9 +151,9 @@ fn Reader.finish(take self) -> Drawing {
 
 fn Reader.symbols_innermost_first(self) -> List<Text> {
   var edges = List<(Text, Text)>()
-  for name, members in @drawing.symbols {
-    for member in members {
-      if member.content is :insert(inner) { edges.push((name, inner)) }
+  for name, objects in @drawing.symbols {
+    for object in objects {
+      if object.content is :insert(inner) { edges.push((name, inner)) }
     }
   }
 

@@ -11,11 +11,11 @@ pub fn write_drawing(drawing: Drawing) -> Text {
     out.add("\n")
   }
 
-  for name, members in drawing.symbols {
+  for name, objects in drawing.symbols {
     out.add("\nsymbol {quote(name)}\n")
-    for member in members {
+    for object in objects {
       out.add("  ")
-      write_object(edit out, member)
+      write_object(edit out, object)
     }
 
     out.add("end\n")

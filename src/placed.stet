@@ -17,8 +17,8 @@ pub spec fn placed_at(drawing: Drawing, address: Address) -> Placed? {
     :inside(around, index) => {
       insert = try placed_at(drawing, around)
       :insert(symbol) = insert.object.content else return none
-      members = try drawing.symbols.get(symbol)
-      place(try members.get(index), insert.appearance, insert.chain, drawing.layers)
+      objects = try drawing.symbols.get(symbol)
+      place(try objects.get(index), insert.appearance, insert.chain, drawing.layers)
     }
   }
 }

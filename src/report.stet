@@ -44,7 +44,7 @@ pub fn write_report(
   for number, placement in survey.placements {
     :insert(symbol) = placement.content else continue
     :insert(version) = conversion.outcomes[number].content else panic("an insert stays an insert")
-    report.note_members(symbol, version, placement.members)
+    report.note_batches(symbol, version, placement.placement_by_batch)
   }
 
   unused: List<Row> = conversion.versions.filter_map((symbol, versions) => {
@@ -116,14 +116,14 @@ fn Report.note_top_level(edit self) {
   }
 }
 
-// Lists what's found in one insert, unless an earlier one has. It has a placement for each batch.
-fn Report.note_members(edit self, symbol: Text, version: Text, placements: [Int]) {
+// Lists what's found in one insert, unless an earlier one has.
+fn Report.note_batches(edit self, symbol: Text, version: Text, placement_by_batch: [Int]) {
   objects = @original.symbols[symbol]
   rewritten = @conversion.drawing.symbols[version]
   var unlisted = Map<Finding, List<Int>>()
-  for batch, positions in @survey.batches[symbol].positions {
+  for batch, positions in @survey.batches[symbol].positions_by_batch {
     first = positions[0]
-    for finding in @findings_about(objects[first], rewritten[first], placements[batch]) {
+    for finding in @findings_about(objects[first], rewritten[first], placement_by_batch[batch]) {
       if @findings.get_or_insert(finding, Listing {}).batches.add((version, batch)) {
         unlisted.get_or_insert(finding, []).extend(positions)
       }

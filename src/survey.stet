@@ -28,7 +28,7 @@ pub data Placement {
   content: Content,
   appearance: Appearance,
   verdict: Verdict,
-  members: List<Int>,  // For an insert, the placement of each of its symbol's batches.
+  placement_by_batch: List<Int>,  // Of an insert's symbol. It's empty for a shape.
 }
 
 pub data Survey {
@@ -40,19 +40,19 @@ pub data Survey {
 pub spec fn Survey.number_at(self, address: Address) -> Int? {
   match address {
     :top_level(index) => @top_level.get(index)
-    :inside(around, index) => @member_of(try @number_at(around), index)
+    :inside(around, index) => @placement_of_object(try @number_at(around), index)
   }
 }
 
 // The placement of the object that has this position in an insert's symbol.
-pub spec fn Survey.member_of(self, insert: Int, index: Int) -> Int? {
+pub spec fn Survey.placement_of_object(self, insert: Int, position: Int) -> Int? {
   placement = try @placements.get(insert)
-  placement.members.get(try @batch_numbers(placement).get(index))
+  placement.placement_by_batch.get(try @batch_by_object(placement).get(position))
 }
 
-pub spec fn Survey.batch_numbers(self, placement: Placement) -> [Int] {
+pub spec fn Survey.batch_by_object(self, placement: Placement) -> [Int] {
   if placement.content is :insert(symbol) and @batches.get(symbol) is some(batches) {
-    batches.numbers
+    batches.batch_by_object
   } else {
     []
   }
@@ -87,7 +87,7 @@ pub spec fn Survey.has_no_strays(self) -> Bool {
 
 spec fn Survey.has_no_empty_batch(self) -> Bool {
   every placement in @placements {
-    every batch in 0..placement.members.size { @batch_numbers(placement).has(batch) }
+    every batch in 0..placement.placement_by_batch.size { @batch_by_object(placement).has(batch) }
   }
 }
 
@@ -125,17 +125,21 @@ pub fn survey_drawing(drawing: Drawing, standard: Standard) -> Survey {
     facts = situation.facts(surveyor.lists)
     status = status_of(standard.status_lines, facts, situation.outer_status)
     verdict = with_status(mapping.classify(standard.rules, facts), status, standard)
-    members: List<Int> = match situation.content {
+    placement_by_batch: List<Int> = match situation.content {
       :shape(_) => []
-      :insert(symbol) =>
-        surveyor.place(batches[symbol].forms, situation.appearance, situation.matched_lists, status)
+      :insert(symbol) => surveyor.place(
+        batches[symbol].form_by_batch,
+        situation.appearance,
+        situation.matched_lists,
+        status,
+      )
     }
 
     placements.push(Placement {
       content: situation.content,
       appearance: situation.appearance,
       verdict,
-      members,
+      placement_by_batch,
     })
   }
 

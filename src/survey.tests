@@ -10,9 +10,10 @@ fn survey_of(drawing_text: Str, rules: Str) -> Survey {
 
 fn Survey.verdict_at(self, path: [Int]) -> Verdict {
   var number = @top_level[path[0]]
-  for member in path[1..] {
-    :insert(symbol) = @placements[number].content else panic("only an insert has members")
-    number = @placements[number].members[@batches[symbol].numbers[member]]
+  for position in path[1..] {
+    :insert(symbol) = @placements[number].content else panic("only an insert holds objects")
+    batch = @batches[symbol].batch_by_object[position]
+    number = @placements[number].placement_by_batch[batch]
   }
 
   @placements[number].verdict
@@ -53,8 +54,8 @@ test "symbols that double at each of 100 levels aren't flattened" {
 test "symbols aren't flattened when a rule lists them by name" {
   var text = "symbol P0\nend\nsymbol Q0\nend\ninsert 1 P10 layer=0 :\n"
   for level in 0..10 {
-    members = "insert 1 P{level} layer=0 :\ninsert 2 Q{level} layer=0 :\n"
-    text += "symbol P{level + 1}\n{members}end\nsymbol Q{level + 1}\n{members}end\n"
+    inserts = "insert 1 P{level} layer=0 :\ninsert 2 Q{level} layer=0 :\n"
+    text += "symbol P{level + 1}\n{inserts}end\nsymbol Q{level + 1}\n{inserts}end\n"
   }
 
   names = List.filled_by(11, level => "P{level}").join(",")

@@ -71,8 +71,8 @@ pub fn Typist.drawing(edit self, model: Model) -> Text {
   }
 
   for name, items in model.symbols {
-    members = items.map(item => "\t{@item(item)}\n").join("")
-    @mix_in(edit blocks, ["symbol {@exact(name)}\n{members}end"])
+    lines = items.map(item => "\t{@item(item)}\n").join("")
+    @mix_in(edit blocks, ["symbol {@exact(name)}\n{lines}end"])
   }
 
   text = blocks.join("\n") + "\n"

@@ -42,11 +42,11 @@ spec fn Audit.has_compared_top_level(self, new_outer: Appearance) -> Bool {
 
 spec fn Audit.has_compared_rewrite(self, pair: InsertPair, rewrite: Rewrite) -> Bool {
   @survey.placements.get(pair.placement) is some(insert)
-    and insert.members.get(rewrite.batch) is some(placement)
+    and insert.placement_by_batch.get(rewrite.batch) is some(placement)
     and @has_compared(placement, rewrite.new_form, pair.new_outer)
 }
 
-spec fn Audit.has_compared_members(self, pair: InsertPair, rewrites: Rewrites) -> Bool {
+spec fn Audit.has_compared_batches(self, pair: InsertPair, rewrites: Rewrites) -> Bool {
   every rewrite, _ in rewrites { @has_compared_rewrite(pair, rewrite) }
 }
 
@@ -56,9 +56,13 @@ spec fn have_same_ids_and_geometry(objects: [Object], new_objects: [Object]) -> 
   }
 }
 
-spec fn has_each_rewrite(rewrites: Rewrites, batch_numbers: [Int], new_objects: [Object]) -> Bool {
+spec fn has_each_rewrite(
+  rewrites: Rewrites,
+  batch_by_object: [Int],
+  new_objects: [Object],
+) -> Bool {
   every at, new_object in new_objects {
-    batch_numbers.get(at) is some(batch)
+    batch_by_object.get(at) is some(batch)
       and rewrites.has(Rewrite { batch, new_form: form_of(new_object) })
   }
 }
@@ -75,7 +79,7 @@ spec fn are_rewrites_of(
     and survey.batches.get(symbol) is some(batches)
     and converted.symbols.get(new_symbol) is some(new_objects)
     and have_same_ids_and_geometry(objects, new_objects)
-    and has_each_rewrite(rewrites, batches.numbers, new_objects)
+    and has_each_rewrite(rewrites, batches.batch_by_object, new_objects)
 }
 
 spec fn Audit.has_entered(self, pair: InsertPair, original: Drawing) -> Bool {
@@ -84,7 +88,7 @@ spec fn Audit.has_entered(self, pair: InsertPair, original: Drawing) -> Bool {
     and @converted.symbols.get(pair.new_symbol) is some(new_objects)
     and have_same_ids_and_geometry(objects, new_objects)
     and every at, new_object in new_objects {
-      batches.numbers.get(at) is some(batch)
+      batches.batch_by_object.get(at) is some(batch)
         and @has_compared_rewrite(pair, Rewrite { batch, new_form: form_of(new_object) })
     }
 }

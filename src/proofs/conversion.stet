@@ -63,12 +63,18 @@ spec fn narrows(fewer: Choices, more: Choices) -> Bool {
   }
 }
 
-spec fn Conversion.is_served(self, version: Version, forms: [Object], survey: Survey) -> Bool {
-  version.members.size == forms.size and every insert in version.inserts {
+spec fn Conversion.is_served(
+  self,
+  version: Version,
+  form_by_batch: [Object],
+  survey: Survey,
+) -> Bool {
+  version.choices_by_batch.size == form_by_batch.size and every insert in version.inserts {
     @outcomes.get(insert) is some(outer)
       and survey.placements.get(insert) is some(placement)
-      and every index, choices in version.members {
-        placement.members.get(index) is some(member) and @offers(choices, member, outer.appearance)
+      and every batch, choices in version.choices_by_batch {
+        placement.placement_by_batch.get(batch) is some(inner)
+          and @offers(choices, inner, outer.appearance)
       }
   }
 }
@@ -76,11 +82,11 @@ spec fn Conversion.is_served(self, version: Version, forms: [Object], survey: Su
 spec fn Conversion.are_versions_for(
   self,
   versions: [Version],
-  forms: [Object],
+  form_by_batch: [Object],
   inserts: [Int],
   survey: Survey,
 ) -> Bool {
-  (every version in versions { @is_served(version, forms, survey) })
+  (every version in versions { @is_served(version, form_by_batch, survey) })
     and (every version in versions {
       every insert in version.inserts { inserts.has(insert) }
     })
@@ -119,15 +125,15 @@ spec fn Conversion.has_written_all(
   }
 }
 
-// The insert names a symbol whose lines give each of its members their outcome.
-spec fn Conversion.has_defined(self, insert: Int, members: [Object], survey: Survey) -> Bool {
+// The insert names a symbol whose lines give each of its objects their outcome.
+spec fn Conversion.has_defined(self, insert: Int, objects: [Object], survey: Survey) -> Bool {
   @outcomes.get(insert) is some(outcome)
     and outcome.content is :insert(version)
     and @drawing.symbols.get(version) is some(lines)
-    and lines.size == members.size
-    and every index, line in lines {
-      survey.member_of(insert, index) is some(member)
-        and @has_written(line, members[index], member, outcome.appearance)
+    and lines.size == objects.size
+    and every position, line in lines {
+      survey.placement_of_object(insert, position) is some(inner)
+        and @has_written(line, objects[position], inner, outcome.appearance)
     }
 }
 
@@ -136,7 +142,7 @@ spec fn Conversion.has_settled(self, number: Int, original: Drawing, survey: Sur
   match placement.content {
     :shape(_) => @outcomes.get(number) is some(outcome) and outcome.content == placement.content
     :insert(symbol) =>
-      original.symbols.get(symbol) is some(members) and @has_defined(number, members, survey)
+      original.symbols.get(symbol) is some(objects) and @has_defined(number, objects, survey)
   }
 }
 
@@ -150,35 +156,35 @@ spec fn are_inserts_of(inserts: [Int], symbol: Text, survey: Survey) -> Bool {
 spec fn are_apart(inserts: [Int], survey: Survey) -> Bool {
   every insert in inserts {
     survey.placements.get(insert) is some(placement)
-      and every member in placement.members { not inserts.has(member) }
+      and every inner in placement.placement_by_batch { not inserts.has(inner) }
   }
 }
 
-spec fn has_members_first(survey: Survey, original: Drawing) -> Bool {
-  every number in 0..survey.placements.size { follows_its_members(number, survey, original) }
+spec fn has_contents_first(survey: Survey, original: Drawing) -> Bool {
+  every number in 0..survey.placements.size { follows_its_contents(number, survey, original) }
 }
 
-spec fn follows_its_members(number: Int, survey: Survey, original: Drawing) -> Bool {
+spec fn follows_its_contents(number: Int, survey: Survey, original: Drawing) -> Bool {
   placement = survey.placements.get(number) else return false
   :insert(symbol) = placement.content else return true
-  original.symbols.position(symbol) is some(at) and every member in placement.members {
-    survey.placements.get(member) is some(inner) and original.is_before(inner.content, at)
+  original.symbols.position(symbol) is some(at) and every inner in placement.placement_by_batch {
+    survey.placements.get(inner) is some(held) and original.is_before(held.content, at)
   }
 }
 
-proof fn members_come_first(original: Drawing, survey: Survey, standard: Standard) {
+proof fn contents_come_first(original: Drawing, survey: Survey, standard: Standard) {
   require original.has_inner_symbols_first()
   require survey.describes(original, standard), survey.has_no_strays()
-  claim has_members_first(survey, original)
+  claim has_contents_first(survey, original)
 
   prove every address: Address {
-    if survey.number_at(address) is some(number) { follows_its_members(number, survey, original) }
+    if survey.number_at(address) is some(number) { follows_its_contents(number, survey, original) }
   } by {
     if survey.number_at(address) is some(number)
         and survey.placements.get(number) is some(placement) {
-      prove every batch, member in placement.members {
-        survey.batch_numbers(placement).find(batch) is some(index)
-          and survey.number_at(:inside(address, index)) == member
+      prove every batch, inner in placement.placement_by_batch {
+        survey.batch_by_object(placement).find(batch) is some(index)
+          and survey.number_at(:inside(address, index)) == inner
           and placed_at(original, :inside(address, index)) is not none
       }
     }

@@ -127,18 +127,20 @@ spec fn Surveyor.has_examined(
     and placement.appearance == situation.appearance
     and situation.deserves(placement.verdict, standard, @lists)
     and match situation.content {
-      :shape(_) => placement.members.size == 0
+      :shape(_) => placement.placement_by_batch.size == 0
       :insert(symbol) => batches.get(symbol) is some(inner)
         and situation.status(standard, @lists) is some(status)
         and @has_placed(
-          placement.members, inner.forms, situation.appearance, situation.matched_lists, status,
+          placement.placement_by_batch, inner.form_by_batch, situation.appearance,
+          situation.matched_lists, status,
         )
     }
 }
 
 spec fn is_reached(number: Int, top_level: [Int], placements: [Placement]) -> Bool {
-  top_level.has(number)
-    or any earlier, placement in placements { earlier < number and placement.members.has(number) }
+  top_level.has(number) or any earlier, placement in placements {
+    earlier < number and placement.placement_by_batch.has(number)
+  }
 }
 
 spec fn are_batches_of(batches: Map<Text, Batches>, drawing: Drawing) -> Bool {
@@ -222,23 +224,24 @@ proof fn has_an_address(survey: Survey, number: Int) {
 
   if survey.top_level.find(number) is some(index) {
     prove survey.number_at(:top_level(index)) == number
-  } else if survey.placements.find_where(placement => placement.members.has(number))
+  } else if survey.placements.find_where(placement => placement.placement_by_batch.has(number))
       is some(insert) {
     has_an_address(survey, insert)
-    member_has_an_address(survey, insert, number)
+    batch_has_an_address(survey, insert, number)
   }
 }
 
-proof fn member_has_an_address(survey: Survey, insert: Int, number: Int) {
+proof fn batch_has_an_address(survey: Survey, insert: Int, number: Int) {
   require survey.has_no_empty_batch()
-  require survey.placements.get(insert) is some(placement) and placement.members.has(number)
+  require survey.placements.get(insert) is some(placement)
+    and placement.placement_by_batch.has(number)
   require any around: Address { survey.number_at(around) == insert }
   claim any address: Address { survey.number_at(address) == number }
 
   placement = survey.placements[insert]
-  if placement.members.find(number) is some(batch) {
-    prove survey.batch_numbers(placement).has(batch)
-    if survey.batch_numbers(placement).find(batch) is some(index) {
+  if placement.placement_by_batch.find(number) is some(batch) {
+    prove survey.batch_by_object(placement).has(batch)
+    if survey.batch_by_object(placement).find(batch) is some(index) {
       prove every around: Address {
         if survey.number_at(around) == insert { survey.number_at(:inside(around, index)) == number }
       }
