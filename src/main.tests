@@ -2,27 +2,10 @@
 import server/scenarios {
   CommandResult, check_all_or_nothing, check_concurrent, read_file, run_command, write_file,
 }
-import ./model { read_model }
-
-const plan = """
-  layer Old
-  object 1 line layer=0 : 0,0 1,1
-  object 2 line layer=Old : 2,2 3,3
-  sheet S hides=Old
-
-  """
-
-const client = "layer WALL\nreview CHECK\nsuffixes -A\nrule kind=line -> WALL\n"
-const command = "plan --standard client --out new"
-
-fn with_tool(scene: fn()) {
-  scenarios.run(
-    main,
-    autostart: false,
-    files: [("plan", plan), ("client", client), ("new", "earlier")],
-    scene,
-  )
+import ./command/helpers {
+  Report, client, command, delivered, delivered_for_review, plan, refusal, run_on, with_tool,
 }
+import ./model { read_model }
 
 test "the drawing is saved and the report is printed" with scenarios {
   with_tool(() => {
@@ -149,22 +132,9 @@ const walls = """
 // Its last line has no line feed, which a standard doesn't need.
 const wall_standard = "layer A-WALL\nreview REVISAR\nsuffixes -A\nrule kind=line -> A-WALL"
 
-fn run_on(drawing_bytes: [u8], standard_text: Str) -> CommandResult {
-  write_file("plan", drawing_bytes)
-  write_file("client", standard_text)
-  run_command(command)
-}
-
-// Checks that the inputs are refused and that nothing is delivered, and returns the message.
-fn refusal(drawing_bytes: [u8], standard_text: Str = wall_standard) -> Text {
-  result = run_on(drawing_bytes, standard_text)
-  expect result.exit_code == 2 and result.stdout == "" and read_file("new") == "earlier"
-  result.stderr
-}
-
 test "an export that stops before its sheets is refused" with scenarios {
   with_tool(() => {
-    expect refusal(each(walls, ""))
+    expect refusal(each(walls, ""), wall_standard)
       == "relayer: plan:1: there's no sheet, so the file may have "
         + "been cut short. If the drawing has none, add a line such as `sheet Modelo`\n"
   })
@@ -172,53 +142,35 @@ test "an export that stops before its sheets is refused" with scenarios {
 
 test "an export that stops inside a line is refused" with scenarios {
   with_tool(() => {
-    expect refusal(walls + each("sheet Nova", "sheet Nova hides=DEMOLIR\r"))
+    expect refusal(walls + each("sheet Nova", "sheet Nova hides=DEMOLIR\r"), wall_standard)
       == "relayer: plan:5: the last line has no line feed, so the file may have been cut short\n"
-    expect refusal(walls + "sheet Nova\n" + each("# fim", " "))
+    expect refusal(walls + "sheet Nova\n" + each("# fim", " "), wall_standard)
       == "relayer: plan:6: the last line has no line feed, so the file may have been cut short\n"
   })
-}
-
-// The result of a run on one sheet that has only its layers to report.
-fn clean_result(layer_rows: Str) -> CommandResult {
-  report = """
-    Checked 1 sheet: the same objects, geometry and styles as before.
-
-    Layers:
-    {layer_rows.lines().map(row => "  {row}").join("\n")}
-
-    Conflicting rules: none
-
-    Unclassified objects: none
-
-    Style overrides: none
-
-    Duplicated symbols: none
-
-    Unused symbols, left out: none
-
-    """
-  CommandResult { exit_code: 0, stdout: report }
 }
 
 test "an export's lines may end with CR LF" with scenarios {
   with_tool(() => {
     text = (walls + "sheet Nova hides=DEMOLIR\n").replace("\n", "\r\n")
-    expect run_on(text, wall_standard) == clean_result("""
-      LAYER     FROM     HIDDEN ON
-      A-WALL    PAREDES  -
-      A-WALL-A  DEMOLIR  Nova
-      """)
+    expect run_on(text, wall_standard) == delivered(Report {
+      layers: """
+        LAYER     FROM     HIDDEN ON
+        A-WALL    PAREDES  -
+        A-WALL-A  DEMOLIR  Nova
+        """,
+    })
   })
 }
 
 test "a sheet that hides nothing is enough" with scenarios {
   with_tool(() => {
-    expect run_on(walls + "sheet Modelo\n", wall_standard) == clean_result("""
-      LAYER   FROM     HIDDEN ON
-      A-WALL  DEMOLIR  -
-              PAREDES
-      """)
+    expect run_on(walls + "sheet Modelo\n", wall_standard) == delivered(Report {
+      layers: """
+        LAYER   FROM     HIDDEN ON
+        A-WALL  DEMOLIR  -
+                PAREDES
+        """,
+    })
   })
 }
 
@@ -228,7 +180,8 @@ test "a comment that touches a name is refused, in either file" with scenarios {
     standard_text = wall_standard.replace("suffixes -A", "suffixes -A# demolição")
     expect refusal(walls + "sheet Nova hides=DEMOLIR\n", standard_text)
       == "relayer: client:3: {advice}"
-    expect refusal(walls + "sheet Nova# hides=DEMOLIR\n") == "relayer: plan:5: {advice}"
+    expect refusal(walls + "sheet Nova# hides=DEMOLIR\n", wall_standard)
+      == "relayer: plan:5: {advice}"
   })
 }
 
@@ -243,11 +196,14 @@ test "a name may have a # inside it, or at its end if it's in quotes" with scena
 
       """
     standard_text = wall_standard.replace("suffixes -A", `suffixes "-A#" # nota#`)
-    expect run_on(text, standard_text) == clean_result("""
-      LAYER        FROM     HIDDEN ON
-      A-WALL       AÇO#10   -
-      "A-WALL-A#"  DEMOLIR  Nova
-      """)
+    expect run_on(text, standard_text) == delivered(Report {
+      layers: """
+        LAYER        FROM     HIDDEN ON
+        A-WALL       AÇO#10   -
+        "A-WALL-A#"  DEMOLIR  Nova
+        """,
+    })
+
     expect read_file("new") == """
       layer 0 color=white linetype=continuous weight=default
       layer A-WALL color=white linetype=continuous weight=default
@@ -293,30 +249,20 @@ test "each status has its own suffix, whatever the sheets" with scenarios {
       status layer=*-DEM -> -D
       status layer=*-NOVA -> -N
       """
-    result = run_on(text, standard_text)
-    expect result.exit_code == 0
-    expect result.stdout == """
-      Checked 3 sheets: the same objects, geometry and styles as before.
-
-      Layers:
+    expect run_on(text, standard_text) == delivered(Report {
+      sheets: "3 sheets",
+      layers: """
         LAYER     FROM      HIDDEN ON
         A-WALL    ALV       -
         A-WALL-D  ALV-DEM   Construir, Layout
         A-WALL-N  ALV-NOVA  Demolir
-
-      Conflicting rules: none
-
-      Unclassified objects: none
-
-      Style overrides:
+        """,
+      overrides: """
         ALV-DEM -> A-WALL-D: color=yellow (added)
           2
+        """,
+    })
 
-      Duplicated symbols: none
-
-      Unused symbols, left out: none
-
-      """
     expect written_layers() == ["0", "A-WALL", "A-WALL-D Construir Layout", "A-WALL-N Demolir"]
   })
 }
@@ -341,28 +287,15 @@ test "a status needs no split, and its first line gives its spelling and place" 
       review REVISAR
       rule layer=ALV* -> A-WALL
       """
-    result = run_on(text, standard_text)
-    expect result.exit_code == 0
-    expect result.stdout == """
-      Checked 1 sheet: the same objects, geometry and styles as before.
-
-      Layers:
+    expect run_on(text, standard_text) == delivered(Report {
+      layers: """
         LAYER     FROM         HIDDEN ON
         A-WALL-N  ALV-NOVA     -
         A-WALL-D  ALV-DEM      -
                   ALV-RETIRAR
+        """,
+    })
 
-      Conflicting rules: none
-
-      Unclassified objects: none
-
-      Style overrides: none
-
-      Duplicated symbols: none
-
-      Unused symbols, left out: none
-
-      """
     expect written_layers() == ["0", "A-WALL-N", "A-WALL-D"]
   })
 }
@@ -394,30 +327,18 @@ test "a declared status layer has its own style and place, and all the suffixes"
       status layer=*-DEM -> -D
       status layer=*-NOVA -> -N
       """
-    result = run_on(text, standard_text)
-    expect result.exit_code == 0
-    expect result.stdout == """
-      Checked 3 sheets: the same objects, geometry and styles as before.
-
-      Layers:
+    expect run_on(text, standard_text) == delivered(Report {
+      sheets: "3 sheets",
+      layers: """
         LAYER       FROM      HIDDEN ON
         A-WALL      ALV       -
         A-WALL-1    DIV       Estrutura
         A-WALL-N    ALV-NOVA  Demolir
         A-WALL-D    ALV-DEM   Construir
         A-WALL-D-1  DIV-DEM   Construir, Estrutura
+        """,
+    })
 
-      Conflicting rules: none
-
-      Unclassified objects: none
-
-      Style overrides: none
-
-      Duplicated symbols: none
-
-      Unused symbols, left out: none
-
-      """
     expect written_layers() == [
       "0",
       "A-WALL",
@@ -458,33 +379,22 @@ test "an object in a symbol takes its insert's status, unless it has its own" wi
       status layer=*-DEM -> -D
       status layer=*-NOVA -> -N
       """
-    result = run_on(text, standard_text)
-    expect result.exit_code == 0
-    expect result.stdout == """
-      Checked 1 sheet: the same objects, geometry and styles as before.
-
-      Layers:
+    expect run_on(text, standard_text) == delivered(Report {
+      layers: """
         LAYER     FROM          HIDDEN ON
         A-DOOR    POR           -
         A-DOOR-D  POR-DEM       -
         A-ANNO    TXT           -
         A-ANNO-D  TXT           -
         A-FLOR-N  SOLEIRA-NOVA  -
-
-      Conflicting rules: none
-
-      Unclassified objects: none
-
-      Style overrides: none
-
-      Duplicated symbols:
+        """,
+      duplicated: """
         SYMBOL  VERSION  INSERTED ON
         PORTA   PORTA    A-DOOR
         PORTA   PORTA_2  A-DOOR-D
+        """,
+    })
 
-      Unused symbols, left out: none
-
-      """
     expect written_layers() == ["0", "A-DOOR", "A-DOOR-D", "A-ANNO", "A-ANNO-D", "A-FLOR-N"]
   })
 }
@@ -521,37 +431,28 @@ test "statuses and their conflicts are inherited, even from an insert that goes 
       status layer=*-DEM* -> -D
       status layer=*-NOVA -> -N
       """
-    result = run_on(text, standard_text)
-    expect result.exit_code == 1
-    expect result.stdout == """
-      Checked 1 sheet: the same objects, geometry and styles as before.
-
-      Layers:
+    expect run_on(text, standard_text) == delivered_for_review(Report {
+      layers: """
         LAYER     FROM          HIDDEN ON
         A-WALL-D  ALV           -
         REVISAR   ALV           -
                   ALV-DEM-NOVA
                   BLOCO-DEM
-
-      Conflicting rules:
+        """,
+      conflicts: """
         ALV-DEM-NOVA -> REVISAR: insert of NICHO matches -D (line 7), -N (line 8)
           2
         ALV-DEM-NOVA -> REVISAR: text matches A-WALL (line 5), A-ANNO (line 6)
           3
         ALV -> REVISAR: arc matches -D (line 7), -N (line 8)
           NICHO/1
-
-      Unclassified objects:
+        """,
+      unclassified: """
         BLOCO-DEM -> REVISAR: insert of SALA matches no rule
           1
+        """,
+    })
 
-      Style overrides: none
-
-      Duplicated symbols: none
-
-      Unused symbols, left out: none
-
-      """
     expect written_layers() == ["0", "A-WALL-D", "REVISAR"]
   })
 }
@@ -641,30 +542,16 @@ const door_standard = "layer A-DOOR\nreview REVISAR\nrule layer=POR -> A-DOOR\n"
 
 test "the report ends with the renamed symbols" with scenarios {
   with_tool(() => {
-    result = run_on(door_with_handle, door_standard + "symbols unaccented\n")
-    expect result.exit_code == 0
-    expect result.stdout == """
-      Checked 1 sheet: the same objects, geometry and styles as before.
-
-      Layers:
+    expect run_on(door_with_handle, door_standard + "symbols unaccented\n") == delivered(Report {
+      layers: """
         LAYER   FROM  HIDDEN ON
         A-DOOR  POR   -
-
-      Conflicting rules: none
-
-      Unclassified objects: none
-
-      Style overrides: none
-
-      Duplicated symbols: none
-
-      Unused symbols, left out: none
-
-      Renamed symbols:
+        """,
+      renamed: """
         SYMBOL    DELIVERED AS
         MAÇANETA  MACANETA
-
-      """
+        """,
+    })
   })
 }
 
@@ -682,33 +569,20 @@ test "a delivered drawing has nothing left to rename" with scenarios {
 
         """,
     )
-    result = run_command("new --standard client --out again")
-    expect result.exit_code == 1
-    expect result.stdout == """
-      Checked 1 sheet: the same objects, geometry and styles as before.
-
-      Layers:
+    expect run_command("new --standard client --out again") == delivered_for_review(Report {
+      layers: """
         LAYER    FROM    HIDDEN ON
         A-DOOR   A-DOOR  -
         REVISAR  A-DOOR  -
-
-      Conflicting rules: none
-
-      Unclassified objects:
+        """,
+      unclassified: """
         A-DOOR -> REVISAR: insert of PORTA matches no rule
           1
         A-DOOR -> REVISAR: insert of MACANETA matches no rule
           PORTA/2
-
-      Style overrides: none
-
-      Duplicated symbols: none
-
-      Unused symbols, left out: none
-
-      Renamed symbols: none
-
-      """
+        """,
+      renamed: "",
+    })
   })
 }
 
@@ -739,40 +613,31 @@ test "the report has the new names for objects and versions, and one row for a c
       status layer=*-DEM -> -D
 
       """
-    result = run_on(text, standard_text)
-    expect result.exit_code == 0
-    expect result.stdout == """
-      Checked 2 sheets: the same objects, geometry and styles as before.
-
-      Layers:
+    expect run_on(text, standard_text) == delivered(Report {
+      sheets: "2 sheets",
+      layers: """
         LAYER     FROM     HIDDEN ON
         A-EQPM    MOB      -
         A-EQPM-D  MOB-DEM  Layout
         A-ANNO    TXT      -
         A-ANNO-D  TXT      Layout
-
-      Conflicting rules: none
-
-      Unclassified objects: none
-
-      Style overrides:
+        """,
+      overrides: """
         MOB -> A-EQPM: color=red (kept)
           Fogao/1
         MOB-DEM -> A-EQPM-D: color=red (kept)
           Fogao_2/1
-
-      Duplicated symbols:
+        """,
+      duplicated: """
         SYMBOL  VERSION  INSERTED ON
         Fogão   Fogao    A-EQPM
         Fogão   Fogao_2  A-EQPM-D
-
-      Unused symbols, left out: none
-
-      Renamed symbols:
+        """,
+      renamed: """
         SYMBOL  DELIVERED AS
         Fogão   Fogao
-
-      """
+        """,
+    })
   })
 }
 
@@ -797,36 +662,26 @@ test "rules and findings keep the firm's names, and an unused symbol isn't renam
       rule symbol=SOFA -> A-FURN
 
       """
-    result = run_on(text, standard_text)
-    expect result.exit_code == 1
-    expect result.stdout == """
-      Checked 1 sheet: the same objects, geometry and styles as before.
-
-      Layers:
+    expect run_on(text, standard_text) == delivered_for_review(Report {
+      layers: """
         LAYER    FROM  HIDDEN ON
         REVISAR  MOB   -
-
-      Conflicting rules: none
-
-      Unclassified objects:
+        """,
+      unclassified: """
         MOB -> REVISAR: insert of SOFÁ matches no rule
           1
         MOB -> REVISAR: line matches no rule
           SOFA/1
-
-      Style overrides: none
-
-      Duplicated symbols: none
-
-      Unused symbols, left out:
+        """,
+      unused: """
         SYMBOL
         ÁRVORE
-
-      Renamed symbols:
+        """,
+      renamed: """
         SYMBOL  DELIVERED AS
         SOFÁ    SOFA
-
-      """
+        """,
+    })
   })
 }
 
@@ -860,59 +715,34 @@ test "a separate accent is dropped too, and other characters stay" with scenario
       rule layer=HID -> P-FIXT
 
       """
-    result = run_on(text, standard_text)
-    expect result.exit_code == 0
-    expect result.stdout == """
-      Checked 1 sheet: the same objects, geometry and styles as before.
-
-      Layers:
+    expect run_on(text, standard_text) == delivered(Report {
+      layers: """
         LAYER   FROM  HIDDEN ON
         P-FIXT  HID   -
-
-      Conflicting rules: none
-
-      Unclassified objects: none
-
-      Style overrides: none
-
-      Duplicated symbols: none
-
-      Unused symbols, left out: none
-
-      Renamed symbols:
+        """,
+      renamed: """
         SYMBOL         DELIVERED AS
         "Válvula Ø50"  "Valvula Ø50"
         "Área 4m²"     "Area 4m²"
         Bide\u{302}           Bide
-
-      """
+        """,
+    })
   })
 }
 
 test "without the line, symbols keep their accents" with scenarios {
   with_tool(() => {
-    result = run_on(door_with_handle.replace(": 70,5", "color=red : 70,5"), door_standard)
-    expect result.exit_code == 0
-    expect result.stdout == """
-      Checked 1 sheet: the same objects, geometry and styles as before.
-
-      Layers:
-        LAYER   FROM  HIDDEN ON
-        A-DOOR  POR   -
-
-      Conflicting rules: none
-
-      Unclassified objects: none
-
-      Style overrides:
-        POR -> A-DOOR: color=red (kept)
-          MAÇANETA/1
-
-      Duplicated symbols: none
-
-      Unused symbols, left out: none
-
-      """
+    expect run_on(door_with_handle.replace(": 70,5", "color=red : 70,5"), door_standard)
+      == delivered(Report {
+        layers: """
+          LAYER   FROM  HIDDEN ON
+          A-DOOR  POR   -
+          """,
+        overrides: """
+          POR -> A-DOOR: color=red (kept)
+            MAÇANETA/1
+          """,
+      })
   })
 }
 
@@ -954,10 +784,10 @@ test "a name or a value isn't cut at its colon" with scenarios {
 test "a name or a value isn't cut at a # that follows a space" with scenarios {
   with_tool(() => {
     advice = "a word begins with #: put quotes around a name, or a space after a comment's #\n"
-    expect refusal(walls + "sheet Layout\nsheet Planta #2 hides=DEMOLIR\n")
+    expect refusal(walls + "sheet Layout\nsheet Planta #2 hides=DEMOLIR\n", wall_standard)
       == "relayer: plan:6: {advice}"
     text = walls.replace("layer DEMOLIR", "layer DEMOLIR color=RAL #9010 weight=0.5")
-    expect refusal(text + "sheet Planta\n") == "relayer: plan:2: {advice}"
+    expect refusal(text + "sheet Planta\n", wall_standard) == "relayer: plan:2: {advice}"
   })
 }
 
@@ -976,13 +806,14 @@ test "a # or a colon that can't cut a name is accepted" with scenarios {
       """
     standard_text =
       "layer A-ANNO color=#ff0000\nreview REVISAR\nsuffixes -A #neutro\nrule -> A-ANNO\n"
-    expected = clean_result("""
-      LAYER     FROM            HIDDEN ON
-      A-ANNO    TEXTO           -
-      A-ANNO-A  "TEXTO: COTAS"  "Planta #2"
-      """)
-    expect run_on(text, standard_text)
-      == CommandResult { ..expected, stdout: expected.stdout.replace("1 sheet", "2 sheets") }
+    expect run_on(text, standard_text) == delivered(Report {
+      sheets: "2 sheets",
+      layers: """
+        LAYER     FROM            HIDDEN ON
+        A-ANNO    TEXTO           -
+        A-ANNO-A  "TEXTO: COTAS"  "Planta #2"
+        """,
+    })
   })
 }
 
@@ -1011,12 +842,9 @@ test "stray spaces in a standard make no layer that the client lacks" with scena
       rule kind=line -> A-WALL
       status layer=*-DEM -> "-D "
       """
-    result = run_on(text, standard_text)
-    expect result.exit_code == 1
-    expect result.stdout == """
-      Checked 2 sheets: the same objects, geometry and styles as before.
-
-      Layers:
+    expect run_on(text, standard_text) == delivered_for_review(Report {
+      sheets: "2 sheets",
+      layers: """
         LAYER       FROM     HIDDEN ON
         A-WALL      ALV      -
         A-WALL-A    DIV      Estrutura
@@ -1024,22 +852,14 @@ test "stray spaces in a standard make no layer that the client lacks" with scena
         A-WALL-D-A  DIV-DEM  Estrutura
         REVISAR     ALV      -
         REVISAR-A   DIV      Estrutura
-
-      Conflicting rules: none
-
-      Unclassified objects:
+        """,
+      unclassified: """
         ALV -> REVISAR: text matches no rule
           5
         DIV -> REVISAR-A: text matches no rule
           6
-
-      Style overrides: none
-
-      Duplicated symbols: none
-
-      Unused symbols, left out: none
-
-      """
+        """,
+    })
   })
 }
 
@@ -1075,8 +895,20 @@ test "a color or a line type isn't respelled" with scenarios {
       rule linetype=masslinie -> A-DIMS
       rule color=weiß -> A-DIMS
       """
-    result = run_on(text, standard_text)
-    expect result.exit_code == 0
+    expect run_on(text, standard_text) == delivered(Report {
+      layers: """
+        LAYER   FROM   HIDDEN ON
+        A-DIMS  COTAS  -
+                EIXOS
+        """,
+      overrides: """
+        COTAS -> A-DIMS: color=weiß (kept), linetype=50\u{b5}m (kept)
+          2
+        EIXOS -> A-DIMS: linetype=masslinie (added)
+          3
+        """,
+    })
+
     expect read_file("new") == """
       layer 0 color=white linetype=continuous weight=default
       layer A-DIMS color=white linetype=maßlinie weight=default
@@ -1086,29 +918,6 @@ test "a color or a line type isn't respelled" with scenarios {
       object 3 line layer=A-DIMS linetype=masslinie : 0,20 600,20
 
       sheet Planta
-
-      """
-    expect result.stdout == """
-      Checked 1 sheet: the same objects, geometry and styles as before.
-
-      Layers:
-        LAYER   FROM   HIDDEN ON
-        A-DIMS  COTAS  -
-                EIXOS
-
-      Conflicting rules: none
-
-      Unclassified objects: none
-
-      Style overrides:
-        COTAS -> A-DIMS: color=weiß (kept), linetype=50\u{b5}m (kept)
-          2
-        EIXOS -> A-DIMS: linetype=masslinie (added)
-          3
-
-      Duplicated symbols: none
-
-      Unused symbols, left out: none
 
       """
   })
