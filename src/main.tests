@@ -59,6 +59,19 @@ test "an input is never overwritten" with scenarios {
   })
 }
 
+test "a run that would overwrite the standard changes no file" with scenarios {
+  with_tool(() => {
+    text = "object 1 line layer=0 : 0,0 600,0\nsheet Planta\n"
+    standard_text = "layer A-WALL\nreview REVISAR\nrule -> A-WALL\n"
+    write_file("plan", text)
+    write_file("client", standard_text)
+    expect run_command("plan --standard client --out ./client")
+      == CommandResult { exit_code: 2, stderr: "relayer: --out would overwrite client\n" }
+    expect read_file("plan") == text and read_file("client") == standard_text
+    expect read_file("new") == "earlier"
+  })
+}
+
 test "a drawing that can't be saved gets no report" with scenarios {
   with_tool(() => {
     result = run_command("plan -s client -o missing/new")

@@ -1,6 +1,8 @@
 // The names that layers get when sheets split them, and what happens when the suffixes run out.
 import server/scenarios { read_file, run_command, write_file }
-import ./helpers { Report, client, command, delivered_for_review, plan, run_on, with_tool }
+import ./helpers {
+  Report, client, command, delivered, delivered_for_review, plan, run_on, with_tool,
+}
 
 test "nothing is written when the suffixes run out" with scenarios {
   with_tool(() => {
@@ -87,5 +89,116 @@ test "stray spaces in a standard make no layer that the client lacks" with scena
           6
         """,
     })
+  })
+}
+
+test "a layer leaves a suffixed name to a later one that would run short" with scenarios {
+  with_tool(() => {
+    text = """
+      layer ALV
+      layer DIV
+      layer FAC
+      layer BRISE
+      layer GRADE
+      object 1 line layer=ALV : 0,0 600,0
+      object 2 line layer=DIV : 0,1 600,1
+      object 3 line layer=FAC : 0,2 600,2
+      object 4 line layer=BRISE : 0,3 600,3
+      object 5 line layer=GRADE : 0,4 600,4
+      sheet Layout hides=DIV,BRISE,GRADE
+      sheet Forro hides=GRADE
+
+      """
+    standard_text = """
+      layer WALL
+      layer WALL-EXT
+      review REVISAR
+      suffixes -EXT-A -A
+      rule layer=ALV,DIV -> WALL
+      rule layer=FAC,BRISE,GRADE -> WALL-EXT
+      """
+    expect run_on(text, standard_text) == delivered(Report {
+      sheets: "2 sheets",
+      layers: """
+        LAYER           FROM   HIDDEN ON
+        WALL            ALV    -
+        WALL-A          DIV    Layout
+        WALL-EXT        FAC    -
+        WALL-EXT-EXT-A  BRISE  Layout
+        WALL-EXT-A      GRADE  Layout, Forro
+        """,
+    })
+
+    expect read_file("new") == """
+      layer 0 color=white linetype=continuous weight=default
+      layer WALL color=white linetype=continuous weight=default
+      layer WALL-A color=white linetype=continuous weight=default
+      layer WALL-EXT color=white linetype=continuous weight=default
+      layer WALL-EXT-EXT-A color=white linetype=continuous weight=default
+      layer WALL-EXT-A color=white linetype=continuous weight=default
+
+      object 1 line layer=WALL : 0,0 600,0
+      object 2 line layer=WALL-A : 0,1 600,1
+      object 3 line layer=WALL-EXT : 0,2 600,2
+      object 4 line layer=WALL-EXT-EXT-A : 0,3 600,3
+      object 5 line layer=WALL-EXT-A : 0,4 600,4
+
+      sheet Layout hides=WALL-A,WALL-EXT-EXT-A,WALL-EXT-A
+      sheet Forro hides=WALL-EXT-A
+
+      """
+  })
+}
+
+test "after its suffixes, the review layer takes numbers, but none that's declared" with scenarios {
+  with_tool(() => {
+    text = """
+      layer EIXOS
+      layer COTAS
+      layer NOTAS
+      object 1 text layer=NOTAS : 0,0 "Ver"
+      object 2 line layer=COTAS : 0,0 600,0
+      object 3 line layer=EIXOS : 0,9 600,9
+      sheet Layout hides=COTAS,NOTAS
+      sheet Forro hides=NOTAS
+
+      """
+    standard_text = """
+      layer REVISAR-3
+      review REVISAR
+      suffixes -A
+      """
+    expect run_on(text, standard_text) == delivered_for_review(Report {
+      sheets: "2 sheets",
+      layers: """
+        LAYER      FROM   HIDDEN ON
+        REVISAR    EIXOS  -
+        REVISAR-A  COTAS  Layout
+        REVISAR-4  NOTAS  Layout, Forro
+        """,
+      unclassified: """
+        NOTAS -> REVISAR-4: text matches no rule
+          1
+        COTAS -> REVISAR-A: line matches no rule
+          2
+        EIXOS -> REVISAR: line matches no rule
+          3
+        """,
+    })
+
+    expect read_file("new") == """
+      layer 0 color=white linetype=continuous weight=default
+      layer REVISAR color=white linetype=continuous weight=default
+      layer REVISAR-A color=white linetype=continuous weight=default
+      layer REVISAR-4 color=white linetype=continuous weight=default
+
+      object 1 text layer=REVISAR-4 : 0,0 "Ver"
+      object 2 line layer=REVISAR-A : 0,0 600,0
+      object 3 line layer=REVISAR : 0,9 600,9
+
+      sheet Layout hides=REVISAR-A,REVISAR-4
+      sheet Forro hides=REVISAR-4
+
+      """
   })
 }

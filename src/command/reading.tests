@@ -1,4 +1,5 @@
-// Which files are accepted or refused: exports that are cut short, and names with a # or a colon.
+// Which files are accepted or refused: exports that are cut short, names with a # or a colon, and
+// symbols that contain themselves.
 import server/scenarios { read_file }
 import ./helpers { Report, delivered, refusal, run_on, with_tool }
 
@@ -160,5 +161,24 @@ test "a # or a colon that can't cut a name is accepted" with scenarios {
         A-ANNO-A  "TEXTO: COTAS"  "Planta #2"
         """,
     })
+  })
+}
+
+test "a symbol that contains itself is refused" with scenarios {
+  with_tool(() => {
+    text = """
+      symbol SALA
+        insert 1 CANTO layer=0 : at 0,0
+      end
+      symbol CANTO
+        insert 1 SALA layer=0 : at 0,0
+      end
+      sheet Planta
+
+      """
+    standard_text = "layer A-WALL\nreview REVISAR\nrule -> A-WALL\n"
+    expect refusal(text, standard_text)
+      == "relayer: plan:1: a symbol contains itself: SALA > CANTO > SALA\n"
+    expect read_file("plan") == text and read_file("client") == standard_text
   })
 }

@@ -46,3 +46,78 @@ test "a color or a line type isn't respelled" with scenarios {
       """
   })
 }
+
+test "an override reaches through nested symbols, and may need a copy of one" with scenarios {
+  with_tool(() => {
+    text = """
+      layer PORTAS color=green
+      layer PORTAS-VELHAS color=yellow
+      symbol MAÇANETA
+        object 1 circle layer=0 color=byblock : 70,5 r=2
+      end
+      symbol PORTA
+        object 1 arc layer=0 : 0,0 r=80
+        insert 2 MAÇANETA layer=0 color=byblock : at 0,0
+        object 3 arc layer=0 : 0,0 r=76
+      end
+      insert 1 PORTA layer=PORTAS color=red : at 0,0
+      insert 2 PORTA layer=PORTAS-VELHAS : at 200,0
+      sheet Planta
+
+      """
+    standard_text = """
+      layer A-DOOR color=green
+      review REVISAR
+      rule layer=PORTAS* -> A-DOOR
+      """
+    expect run_on(text, standard_text) == delivered(Report {
+      layers: """
+        LAYER   FROM           HIDDEN ON
+        A-DOOR  PORTAS         -
+                PORTAS-VELHAS
+        """,
+      overrides: """
+        PORTAS -> A-DOOR: color=red (kept)
+          1
+        PORTAS-VELHAS -> A-DOOR: color=yellow (added)
+          2 PORTA_2/1 PORTA_2/3
+        PORTAS -> A-DOOR: color=red (inherited)
+          PORTA/2 MAÇANETA/1
+        PORTAS-VELHAS -> A-DOOR: color=yellow (inherited)
+          PORTA_2/2 MAÇANETA/1
+        """,
+      duplicated: """
+        SYMBOL  VERSION  INSERTED ON
+        PORTA   PORTA    A-DOOR
+        PORTA   PORTA_2  A-DOOR
+        """,
+    })
+
+    expect read_file("new") == """
+      layer 0 color=white linetype=continuous weight=default
+      layer A-DOOR color=green linetype=continuous weight=default
+
+      symbol MAÇANETA
+        object 1 circle layer=0 color=byblock : 70,5 r=2
+      end
+
+      symbol PORTA
+        object 1 arc layer=0 : 0,0 r=80
+        insert 2 MAÇANETA layer=0 color=byblock : at 0,0
+        object 3 arc layer=0 : 0,0 r=76
+      end
+
+      symbol PORTA_2
+        object 1 arc layer=0 color=byblock : 0,0 r=80
+        insert 2 MAÇANETA layer=0 color=byblock : at 0,0
+        object 3 arc layer=0 color=byblock : 0,0 r=76
+      end
+
+      insert 1 PORTA layer=A-DOOR color=red : at 0,0
+      insert 2 PORTA_2 layer=A-DOOR color=yellow : at 200,0
+
+      sheet Planta
+
+      """
+  })
+}

@@ -1,5 +1,5 @@
 // The names that symbols are delivered under, with and without `symbols unaccented`.
-import server/scenarios { run_command, write_file }
+import server/scenarios { read_file, run_command, write_file }
 import ./helpers { Report, delivered, delivered_for_review, refusal, run_on, with_tool }
 
 const door_with_handle = """
@@ -228,5 +228,78 @@ test "another symbols line is refused, with its file and line" with scenarios {
   with_tool(() => {
     expect refusal(door_with_handle, door_standard + "symbols uppercase\n")
       == "relayer: client:4: expected: symbols unaccented\n"
+  })
+}
+
+test "symbols that differ only in their accents are told apart by numbers" with scenarios {
+  with_tool(() => {
+    text = """
+      layer MOB
+      symbol SOFÁ
+        object 1 line layer=0 : 0,0 1,0
+      end
+      insert 1 SOFÁ layer=MOB : at 100,0
+      symbol SOFA
+        object 1 line layer=0 : 0,0 2,0
+      end
+      insert 2 SOFA layer=MOB : at 200,0
+      symbol AVÔ
+        object 1 line layer=0 : 0,0 3,0
+      end
+      insert 3 AVÔ layer=MOB : at 300,0
+      symbol AVÓ
+        object 1 line layer=0 : 0,0 4,0
+      end
+      insert 4 AVÓ layer=MOB : at 400,0
+      sheet Planta
+
+      """
+    standard_text = """
+      layer A-FURN
+      review REVISAR
+      symbols unaccented
+      rule layer=MOB -> A-FURN
+      """
+    expect run_on(text, standard_text) == delivered(Report {
+      layers: """
+        LAYER   FROM  HIDDEN ON
+        A-FURN  MOB   -
+        """,
+      renamed: """
+        SYMBOL  DELIVERED AS
+        SOFÁ    SOFA_2
+        AVÔ     AVO
+        AVÓ     AVO_2
+        """,
+    })
+
+    expect read_file("new") == """
+      layer 0 color=white linetype=continuous weight=default
+      layer A-FURN color=white linetype=continuous weight=default
+
+      symbol SOFA_2
+        object 1 line layer=0 : 0,0 1,0
+      end
+
+      symbol SOFA
+        object 1 line layer=0 : 0,0 2,0
+      end
+
+      symbol AVO
+        object 1 line layer=0 : 0,0 3,0
+      end
+
+      symbol AVO_2
+        object 1 line layer=0 : 0,0 4,0
+      end
+
+      insert 1 SOFA_2 layer=A-FURN : at 100,0
+      insert 2 SOFA layer=A-FURN : at 200,0
+      insert 3 AVO layer=A-FURN : at 300,0
+      insert 4 AVO_2 layer=A-FURN : at 400,0
+
+      sheet Planta
+
+      """
   })
 }
