@@ -1,6 +1,7 @@
 import random
 import ./samples { Sample }
 import ./style { Properties, Setting }
+import ./syntax { texts_of }
 
 const sample = """
   sheet Planta hides=térreo
@@ -92,13 +93,6 @@ test "a cut is only accepted between two lines, after some sheet" (drawn: Sample
   expect answer_to(kept) == "accepted"
 }
 
-const marks: List<Text> = ["y", " ", ":", "#", "\"", ",", "="]
-
-fn runs_of_marks(size: Int) -> List<Text> {
-  if size == 0 { return [""] }
-  runs_of_marks(size - 1).flat_map(start => marks.map(mark => start + mark))
-}
-
 // README.md gives this limit.
 fn looks_like_a_good_line(name: Str) -> Bool { name.contains(" :") or (name + " ").contains(" # ") }
 
@@ -113,7 +107,7 @@ test "a name that lacks its quotes is read whole or refused, wherever it stands"
     "sheet _ hides=0",
     "sheet T hides=_,0",
   )
-  for rest in runs_of_marks(each(1..=4)) {
+  for rest in texts_of(["y", " ", ":", "#", "\"", ",", "="], each(1..=4)) {
     name = "x" + rest
     if name.ends_with(" ") or looks_like_a_good_line(name) { continue }
 

@@ -88,14 +88,15 @@ test "a colon straight after a word without quotes is refused, whatever follows"
   ) fails InputError { message: "a name or value with a space, quote or colon needs quotes", .. }
 }
 
-fn texts_of(piece_count: Int) -> List<Text> {
-  if piece_count == 0 { return [""] }
-  texts_of(piece_count - 1).flat_map(start => Piece.all.map(piece => start + piece.text))
+// Returns every text that's made of `count` of these pieces, which may be repeated.
+pub fn texts_of(pieces: [Str], count: Int) -> List<Text> {
+  if count == 0 { return [""] }
+  texts_of(pieces, count - 1).flat_map(start => pieces.map(piece => start + piece))
 }
 
 test "wherever a comment is put, the line is refused or keeps its names and values" {
   start = each("", "a ", "a b=", "a b!=c,")
-  for rest in texts_of(each(0..=4)) {
+  for rest in texts_of(Piece.all.map(piece => piece.text), each(0..=4)) {
     commented = statements("{start}{rest}# note") catch _ { continue }
     var expected = statements(start + rest)
     for edit statement in expected {
