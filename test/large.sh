@@ -1,8 +1,24 @@
 #!/bin/sh
-# Runs the built program, $PROGRAM, on a large drawing and on a deeply nested one.
+# Runs the built program, $PROGRAM, on three drawings: a large one, a deeply nested one, with and
+# without a status to inherit, and one whose many symbols differ only in their accents.
 # The optional argument is the number of objects in the large one.
 set -eu
 count=${1:-100000}
+
+# Converts NAME.drawing to NAME.out, and saves the report. The arguments after the name are lines
+# for this run's standard, besides the 20 layers, their rules and the 30 suffixes that each run has.
+convert() {
+  name=$1
+  shift
+  awk 'BEGIN {
+    print "review REVISAR"
+    for (n = 0; n < 30; n++) print "suffixes -" n
+    for (l = 0; l < 20; l++)
+      printf "layer A%d color=%d\nrule layer=CAMADA-%d-* -> A%d\n", l, l % 7, l, l
+  }' > standard
+  for line in "$@"; do echo "$line" >> standard; done
+  "$PROGRAM" "$name.drawing" -s standard -o "$name.out" > report
+}
 
 # 400 layers go onto 20, over 60 sheets. Symbols are nested four deep.
 awk -v count="$count" 'BEGIN {
@@ -25,12 +41,7 @@ awk -v count="$count" 'BEGIN {
     print ""
   }
 }' > large.drawing
-awk 'BEGIN {
-  print "review REVISAR"
-  for (n = 0; n < 30; n++) print "suffixes -" n
-  for (l = 0; l < 20; l++) printf "layer A%d color=%d\nrule layer=CAMADA-%d-* -> A%d\n", l, l % 7, l, l
-}' > large.standard
-"$PROGRAM" large.drawing -s large.standard -o large.out > report
+convert large
 grep -q '^Checked 60 sheets' report
 
 # The geometry of the drawing's own objects is the same, byte for byte and in order.
@@ -46,15 +57,15 @@ awk 'BEGIN {
   }
   print "symbol S0\nobject 1 line layer=0 : 0,0 1,1\nend\nsheet F0"
 }' > deep.drawing
-"$PROGRAM" deep.drawing -s large.standard -o deep.out > report
+convert deep
 [ "$(grep -c '^symbol' deep.out)" = 50001 ]
 
 # Only the outermost insert matches this status line, and the innermost line inherits its status.
-echo 'status symbol!=S49999 -> -D' >> large.standard
-"$PROGRAM" deep.drawing -s large.standard -o deep.out > report
+convert deep 'status symbol!=S49999 -> -D'
 [ "$(grep '^layer' deep.out | cut -d' ' -f2 | tr '\n' ' ')" = '0 A0-D ' ]
 
-# 20,000 nested symbols differ only in their accents, and the outermost has none.
+# 20,000 nested symbols differ only in their accents, and the outermost has none. They all have a
+# status too, since none is named S49999.
 awk 'function name(n,    text, at) {
   for (at = 0; at < 15; at++) { text = text (n % 2 ? "Ã" : "A"); n = int(n / 2) }
   return text
@@ -64,8 +75,7 @@ BEGIN {
   for (s = 0; s < 19999; s++) printf "symbol %s\ninsert 1 %s layer=0 :\nend\n", name(s), name(s + 1)
   printf "symbol %s\nend\nsheet F0\n", name(19999)
 }' > alike.drawing
-echo 'symbols unaccented' >> large.standard
-"$PROGRAM" alike.drawing -s large.standard -o alike.out > report
+convert alike 'symbols unaccented' 'status symbol!=S49999 -> -D'
 [ "$(grep -cE '^symbol A{15}(_[0-9]+)?$' alike.out)" = 20000 ]
 grep -qE '^insert 1 A{15} ' alike.out
 [ "$(grep -cE '  A{15}_[0-9]+$' report)" = 19999 ]
