@@ -25,7 +25,8 @@ pub data Citation { line: Int, target: Text }
 
 spec fn Citation.is_of(self, rule: Rule) -> Bool { @line == rule.line and @target == rule.target }
 
-pub type Verdict = mapped(target: Text) | conflict(matching: List<Citation>) | unclassified
+// Which of the client's layers an object belongs on, or why it goes to review.
+pub type Verdict = mapped(layer: Text) | conflict(matching: List<Citation>) | unclassified
 
 // When a rule matches an object of the drawing, as README.md says. The code only looks at Facts.
 pub spec fn Rule.applies_to(self, placed: Placed) -> Bool {
@@ -114,7 +115,7 @@ pub spec fn Facts.describe(self, placed: Placed, rules: [Rule]) -> Bool {
     }
 }
 
-proof fn facts_decide(rules: [Rule], facts: Facts, placed: Placed) {
+pub proof fn facts_decide(rules: [Rule], facts: Facts, placed: Placed) {
   require facts.describe(placed, rules)
   claim every rule in rules { rule.matches(facts) == rule.applies_to(placed) }
 }
@@ -136,6 +137,13 @@ fn Condition.holds(self, facts: Facts) -> Bool {
 
 fn Rule.matches(self, facts: Facts) -> Bool { @conditions.all(condition => condition.holds(facts)) }
 
+// Cites the rules, or the status lines, that an object matches.
+pub fn cite_matching(rules: [Rule], facts: Facts) -> List<Citation> {
+  rules.filter_map(rule => {
+    if rule.matches(facts) { Citation { line: rule.line, target: rule.target } } else { none }
+  })
+}
+
 // No rule outranks another, so their order makes no difference.
 pub fn classify(rules: [Rule], facts: Facts) -> Verdict {
   claim (result is :unclassified) == not rules.any(rule => rule.matches(facts))
@@ -153,10 +161,7 @@ pub fn classify(rules: [Rule], facts: Facts) -> Verdict {
     }
   }
 
-  matching = rules.filter_map(rule => {
-    if rule.matches(facts) { Citation { line: rule.line, target: rule.target } } else { none }
-  })
-
+  matching = cite_matching(rules, facts)
   first = matching.first() else return :unclassified
   if matching.all(cited => cited.target == first.target) { return :mapped(first.target) }
   :conflict(matching)

@@ -1,32 +1,36 @@
-// An object's status, and what it does to the layer that the rules name. Status lines are matched
-// as rules are, so a status is a Verdict too, which is `:unclassified` if the object has none.
+// An object's status, and what it does to the layer that the rules name.
 import ./guarantees { Status, agreed_rule, status_within }
-import ./mapping { Facts, Rule, Verdict, classify }
+import ./mapping { Citation, Facts, Rule, Verdict, cite_matching }
 import ./placed { Placed }
 import ./standard { Standard }
 import ./status_layers { StatusLayer }
 
-// An object that matches no status line takes its insert's status, even if that's a conflict.
-pub fn status_of(status_lines: [Rule], facts: Facts, outer_status: Verdict) -> Verdict {
-  own = classify(status_lines, facts)
-  if own is :unclassified { outer_status } else { own }
+// A status as the code finds it. Unlike the claims' Status, it keeps a dispute's lines to report.
+pub type FoundStatus = absent | agreed(name: Text) | disputed(lines: List<Citation>)
+
+// An object that matches no status line takes its insert's status, even if that's disputed.
+pub fn status_of(status_lines: [Rule], facts: Facts, outer_status: FoundStatus) -> FoundStatus {
+  lines = cite_matching(status_lines, facts)
+  first = lines.first() else return outer_status
+  if lines.all(line => line.target == first.target) { return :agreed(first.target) }
+  :disputed(lines)
 }
 
 // An object that its rules send to review stays there for that reason, whatever its status.
-pub fn with_status(by_rules: Verdict, status: Verdict, standard: Standard) -> Verdict {
+pub fn with_status(by_rules: Verdict, status: FoundStatus, standard: Standard) -> Verdict {
   :mapped(plain) = by_rules else return by_rules
   match status {
-    :unclassified => by_rules
-    :mapped(name) => :mapped(standard.status_layers[StatusLayer { plain, status: name }])
-    :conflict(_) => status
+    :absent => by_rules
+    :agreed(name) => :mapped(standard.status_layers[StatusLayer { plain, status: name }])
+    :disputed(lines) => :conflict(lines)
   }
 }
 
-pub spec fn stands_for(verdict: Verdict, status: Status) -> Bool {
-  match verdict {
-    :unclassified => status is :absent
-    :mapped(name) => status == :agreed(name)
-    :conflict(_) => status is :disputed
+pub spec fn stands_for(found: FoundStatus, status: Status) -> Bool {
+  match found {
+    :absent => status is :absent
+    :agreed(name) => status == :agreed(name)
+    :disputed(_) => status is :disputed
   }
 }
 
@@ -49,7 +53,7 @@ pub spec fn is_right_verdict(
 pub proof fn status_is_right(
   status_lines: [Rule],
   facts: Facts,
-  outer_status: Verdict,
+  outer_status: FoundStatus,
   object: Placed,
   outer: Status,
 ) {
@@ -58,5 +62,5 @@ pub proof fn status_is_right(
     stands_for(status, status_within(outer, object, status_lines))
   }
 
-  mapping.classifies_rightly(status_lines, facts, object)
+  mapping.facts_decide(status_lines, facts, object)
 }

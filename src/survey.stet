@@ -8,7 +8,7 @@ import ./guarantees { Status, status_at, status_within }
 import ./mapping { Facts, Rule, Verdict, has_lists_of, matches_chain, matches_symbol }
 import ./placed { Address, Placed, paper, placed_at, printed }
 import ./standard { Standard }
-import ./statuses { is_right_verdict, stands_for, status_of, with_status }
+import ./statuses { FoundStatus, is_right_verdict, stands_for, status_of, with_status }
 import ./style { Style }
 
 part proofs/survey
@@ -20,7 +20,7 @@ data Situation {
   content: Content,
   appearance: Appearance,
   matched_lists: List<Int>,
-  outer_status: Verdict,  // What the status lines make of the insert that it lies in.
+  outer_status: FoundStatus,  // That of the insert that it lies in.
 }
 
 // Stands for all the placed objects that are in the same situation.
@@ -105,13 +105,13 @@ pub fn survey_drawing(drawing: Drawing, standard: Standard) -> Survey {
   prove are_batches_of(batches, drawing)
 
   outer = appearance.top_level(drawing.sheets.size)
-  top_level = surveyor.place(drawing.objects, outer, [], :unclassified)
+  top_level = surveyor.place(drawing.objects, outer, [], :absent)
 
   // Looking into an insert may add situations, which this loop reaches in their turn.
   var placements = List<Placement>()
   while placements.size < surveyor.situations.size {
     invariant surveyor.knows_lists(standard)
-    invariant surveyor.has_placed(top_level, drawing.objects, paper(drawing), [], :unclassified)
+    invariant surveyor.has_placed(top_level, drawing.objects, paper(drawing), [], :absent)
     invariant every number, placement in placements {
       surveyor.has_examined(number, placement, batches, standard)
     }
@@ -161,7 +161,7 @@ fn Surveyor.place(
   objects: [Object],
   outer: Appearance,
   outer_lists: [Int],
-  outer_status: Verdict,
+  outer_status: FoundStatus,
 ) -> List<Int> {
   claim @extends(old self)
   claim @has_placed(result, objects, outer, outer_lists, outer_status)

@@ -28,7 +28,7 @@ spec fn Surveyor.has_placed(
   objects: [Object],
   outer: Appearance,
   outer_lists: [Int],
-  outer_status: Verdict,
+  outer_status: FoundStatus,
 ) -> Bool {
   numbers.size == objects.size and every index, number in numbers {
     0 <= number < @situations.size
@@ -64,7 +64,7 @@ spec fn Situation.fits(self, object: Placed, lists: [List<Text>]) -> Bool {
   }
 }
 
-spec fn Situation.status(self, standard: Standard, lists: [List<Text>]) -> Verdict? {
+spec fn Situation.status(self, standard: Standard, lists: [List<Text>]) -> FoundStatus? {
   opaque
   if @facts(lists) returns _
       and status_of(standard.status_lines, @facts(lists), @outer_status) returns _ {
@@ -152,7 +152,7 @@ spec fn are_batches_of(batches: Map<Text, Batches>, drawing: Drawing) -> Bool {
 spec fn Surveyor.has_finished(self, survey: Survey, standard: Standard) -> Bool {
   @knows_lists(standard)
     and are_batches_of(survey.batches, @drawing)
-    and @has_placed(survey.top_level, @drawing.objects, paper(@drawing), [], :unclassified)
+    and @has_placed(survey.top_level, @drawing.objects, paper(@drawing), [], :absent)
     and survey.placements.size == @situations.size
     and every number, placement in survey.placements {
       @has_examined(number, placement, survey.batches, standard)
