@@ -3,7 +3,7 @@ import glob
 import unicode { name_key }
 import ./drawing { Object }
 import ./placed { Placed }
-import ./style { Property, Style }
+import ./style { Property, StyleKeys }
 
 pub type Subject = layer | kind | symbol | style(Property)
 
@@ -14,9 +14,9 @@ pub data Rule { line: Int, conditions: List<Condition>, target: Text }
 
 // All that a rule can ask about an object. Names and patterns are both in `unicode.name_key` form.
 pub data Facts {
-  layer: Text,
-  kind: Text,
-  style: Style,
+  layer_key: Text,
+  kind_key: Text,
+  style_keys: StyleKeys,
   symbol_lists: List<[Text]>,  // Those that match a symbol which the object inserts or lies in.
 }
 
@@ -97,14 +97,14 @@ pub spec fn has_lists_of(lists: [List<Text>], rules: [Rule]) -> Bool {
 }
 
 pub spec fn Facts.describe(self, placed: Placed, rules: [Rule]) -> Bool {
-  @layer == name_key(placed.appearance.layer)
+  @layer_key == name_key(placed.appearance.layer)
     and (if placed.object.content is :shape(kind) {
-      @kind == name_key(kind)
+      @kind_key == name_key(kind)
     } else {
-      @kind == "insert"
+      @kind_key == "insert"
     })
     and (every property: Property {
-      @style.get(property) == name_key(placed.appearance.style.get(property))
+      @style_keys.get(property) == name_key(placed.appearance.style.get(property))
     })
     and every rule in rules {
       every condition in rule.conditions {
@@ -126,10 +126,10 @@ fn matches_any(patterns: [Text], key: Text) -> Bool {
 
 fn Condition.holds(self, facts: Facts) -> Bool {
   is_found = match @subject {
-    :layer => matches_any(@patterns, facts.layer)
-    :kind => matches_any(@patterns, facts.kind)
+    :layer => matches_any(@patterns, facts.layer_key)
+    :kind => matches_any(@patterns, facts.kind_key)
     :symbol => facts.symbol_lists.has(@patterns)
-    :style(property) => matches_any(@patterns, facts.style.get(property))
+    :style(property) => matches_any(@patterns, facts.style_keys.get(property))
   }
 
   is_found != @is_negated

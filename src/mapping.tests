@@ -1,6 +1,11 @@
 import ./style { default_style }
 
-const wall = Facts { layer: "paredes", kind: "line", style: default_style, symbol_lists: [["p*"]] }
+const wall = Facts {
+  layer_key: "paredes",
+  kind_key: "line",
+  style_keys: StyleKeys.of(default_style),
+  symbol_lists: [["p*"]],
+}
 
 fn when(subject: Subject, patterns: List<Text>, is_negated: Bool = false) -> Condition {
   Condition { subject, is_negated, patterns }

@@ -19,6 +19,22 @@ pub type Style = Properties<Text>
 
 pub const default_style = Style { color: "white", linetype: "continuous", weight: "default" }
 
+// A style's values as patterns are compared with them. A key may respell its value, as masslinie
+// does maßlinie, so this has a type of its own that can't be delivered as a Style.
+pub type StyleKeys { keys: Properties<Text> }
+
+pub fn StyleKeys.of(style: Style) -> StyleKeys {
+  keys = Properties {
+    color: unicode.name_key(style.color),
+    linetype: unicode.name_key(style.linetype),
+    weight: unicode.name_key(style.weight),
+  }
+
+  StyleKeys { keys }
+}
+
+pub fn StyleKeys.get(self, property: Property) -> Str { @keys.get(property) }
+
 // Where an object gets one property: from its layer, from the insert that it lies in, or itself.
 pub type Setting = by_layer | by_block | own(Text)
 

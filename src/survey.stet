@@ -9,7 +9,7 @@ import ./mapping { Facts, Rule, Verdict, has_lists_of, matches_chain, matches_sy
 import ./placed { Address, Placed, paper, placed_at, printed }
 import ./standard { Standard }
 import ./statuses { FoundStatus, is_right_verdict, stands_for, status_of, with_status }
-import ./style { Style }
+import ./style { StyleKeys }
 
 part proofs/survey
 
@@ -195,16 +195,12 @@ fn Surveyor.place(
 
 fn Situation.facts(self, lists: [List<Text>]) -> Facts {
   Facts {
-    layer: unicode.name_key(@appearance.layer),
-    kind: match @content {
+    layer_key: unicode.name_key(@appearance.layer),
+    kind_key: match @content {
       :shape(kind) => unicode.name_key(kind)
       :insert(_) => "insert"
     },
-    style: Style {
-      color: unicode.name_key(@appearance.style.color),
-      linetype: unicode.name_key(@appearance.style.linetype),
-      weight: unicode.name_key(@appearance.style.weight),
-    },
+    style_keys: StyleKeys.of(@appearance.style),
     symbol_lists: @matched_lists.map(number => lists[number][..]),
   }
 }
