@@ -3,7 +3,7 @@ import graph
 import unicode
 import ./drawing { Content, Drawing, Layer, Object, layer_zero }
 import ./names { Declaration, Names }
-import ./style { default_style }
+import ./style { default_style, property_names }
 import ./syntax { InputError, Statement, each_statement, quote }
 
 pub fn read_drawing(text: Str) -> Drawing {
@@ -39,8 +39,9 @@ type Reader {
 fn Reader.declare(edit self, statement: Statement) {
   match statement.keyword {
     "layer" => {
-      statement.check_form("layer NAME [STYLE]", 1, ["color", "linetype", "weight"])
-      name = @layer_names.declare(statement)
+      statement.check_form("layer NAME [STYLE]", 1, property_names)
+      name = statement.words[0]
+      @layer_names.declare(name, statement.line)
       if name != layer_zero and unicode.name_key(name) == layer_zero {
         fail statement.error("layer 0 can't have spaces in its name")
       }
@@ -49,11 +50,15 @@ fn Reader.declare(edit self, statement: Statement) {
     }
     "symbol" => {
       statement.check_form("symbol NAME", 1, [])
-      @drawing.symbols[@symbol_names.declare(statement)] = []
+      name = statement.words[0]
+      @symbol_names.declare(name, statement.line)
+      @drawing.symbols[name] = []
     }
     "sheet" => {
       statement.check_form("sheet NAME [hides=LAYER,...]", 1, ["hides"])
-      @drawing.sheets.push(@sheet_names.declare(statement))
+      name = statement.words[0]
+      @sheet_names.declare(name, statement.line)
+      @drawing.sheets.push(name)
     }
     "object" | "insert" | "end" => {}
     else => fail statement.error("expected layer, symbol, end, object, insert or sheet")
@@ -62,7 +67,7 @@ fn Reader.declare(edit self, statement: Statement) {
 
 fn Reader.prepare_layers(edit self) {
   if not @drawing.layers.has(layer_zero) {
-    _ = @layer_names.declare(Statement { line: 0, keyword: "layer", words: [layer_zero] })
+    @layer_names.declare(layer_zero, line: 0)  // No message cites this, as no layer comes later.
     @drawing.layers[layer_zero] = Layer { style: default_style, hidden_on: [] }
   }
 
@@ -71,7 +76,7 @@ fn Reader.prepare_layers(edit self) {
   }
 }
 
-const object_keys: List<Str> = ["layer", "color", "linetype", "weight"]
+const object_keys: List<Str> = ["layer"] + property_names
 
 fn Reader.fill(edit self, statement: Statement) {
   if statement.keyword is "layer" | "symbol" | "sheet" and @open_symbol is some(open) {

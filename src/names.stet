@@ -1,5 +1,5 @@
 import unicode
-import ./syntax { Statement, quote }
+import ./syntax { InputError, Statement, quote }
 
 pub data Declaration { name: Text, line: Int }
 
@@ -11,15 +11,11 @@ pub type Names { noun: Text, by_key: Map<Text, Declaration> = Map() }
 
 pub fn Names.new(noun: Str) -> Names { Names { noun } }
 
-// Declares the statement's first word, and returns it.
-pub fn Names.declare(edit self, statement: Statement) -> Text {
-  name = statement.words[0]
-  if @by_key.put(unicode.name_key(name), Declaration { name, line: statement.line })
-      is some(first) {
-    fail statement.error("{@noun} {quote(name)} is already declared on line {first.line}")
+pub fn Names.declare(edit self, name: Str, line: Int) {
+  if @by_key.put(unicode.name_key(name), Declaration { name, line }) is some(first) {
+    message = "{@noun} {quote(name)} is already declared on line {first.line}"
+    fail InputError { line, message }
   }
-
-  name
 }
 
 pub fn Names.get(self, name: Str) -> read Declaration? { @by_key.get(unicode.name_key(name)) }

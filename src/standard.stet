@@ -4,7 +4,7 @@ import ./drawing { layer_zero }
 import ./mapping { Condition, Rule, Subject }
 import ./names { Declaration, Names }
 import ./status_layers { StatusLayer, are_well_named, name_status_layers, with_status_layers }
-import ./style { Property, Style }
+import ./style { Property, Style, property_names }
 import ./syntax { Attribute, InputError, Statement, each_statement, quote }
 
 pub data Standard {
@@ -31,9 +31,9 @@ pub fn read_standard(text: Str) -> Standard {
   var statuses = Map<Text, Declaration>(), wants_unaccented_symbols = false
   each_statement(text, :loose, statement => match statement.keyword {
     "layer" | "review" => {
-      statement.check_form("{statement.keyword} NAME [STYLE]", 1, ["color", "linetype", "weight"])
-      name =
-        layer_names.declare(Statement { ..statement, words: [unicode.trim(statement.words[0])] })
+      statement.check_form("{statement.keyword} NAME [STYLE]", 1, property_names)
+      name = unicode.trim(statement.words[0])
+      layer_names.declare(name, statement.line)
       if name == layer_zero {
         fail statement.error("layer 0 is kept for objects that inherit their layer")
       }

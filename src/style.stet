@@ -4,6 +4,9 @@ import ./syntax { Statement, quote }
 
 pub type Property = color | linetype | weight
 
+// The keys that set a style in a statement.
+pub const property_names: List<Str> = Property.all.map(property => property.name)
+
 pub data Properties<T> { color: T, linetype: T, weight: T }
 
 pub fn Properties.get(self, property: Property) -> read T {
