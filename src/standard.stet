@@ -26,51 +26,104 @@ pub spec fn Standard.is_unambiguous(self) -> Bool {
 pub fn read_standard(text: Str) -> Standard {
   claim if succeeds { result.is_unambiguous() }
 
-  var layer_names = Names("layer"), styles = Map<Text, Style>(), review: Declaration? = none
-  var suffixes = List<Text>(), rule_statements = List<Statement>(), status_lines = List<Rule>()
-  var statuses = Map<Text, Declaration>(), wants_unaccented_symbols = false
-  each_statement(text, :loose, statement => match statement.keyword {
-    "layer" | "review" => {
-      statement.check_form("{statement.keyword} NAME [STYLE]", 1, property_names)
-      name = unicode.trim(statement.words[0])
-      layer_names.declare(name, statement.line)
-      if name == layer_zero {
-        fail statement.error("layer 0 is kept for objects that inherit their layer")
-      }
+  var reader = Reader {}
+  each_statement(text, :loose, statement => reader.add(statement))
+  reader.finish()
+}
 
-      styles[name] = style.read_style(statement)
-      if statement.keyword == "review" {
-        if review is not none { fail statement.error("there can only be one review layer") }
-        review = Declaration { name, line: statement.line }
-      }
-    }
-    "suffixes" => {
-      statement.check_form("suffixes SUFFIX ...", statement.words.size, [])
-      suffixes.append(statement.words.map(word => as_suffix(word)))
-    }
-    "rule" => rule_statements.push(statement)
-    "status" => status_lines.push(read_status_line(statement, edit statuses))
-    "symbols" => {
-      statement.check_form("symbols unaccented", 1, [])
-      if statement.words[0] != "unaccented" { fail statement.error("expected: symbols unaccented") }
-      wants_unaccented_symbols = true
-    }
+type Reader {
+  layer_names: Names = Names("layer"),
+  styles: Map<Text, Style> = Map(),
+  review: Declaration? = none,
+  suffixes: List<Text> = [],
+  // These are read last, since a layer may be declared below.
+  rule_statements: List<Statement> = [],
+  status_lines: List<Rule> = [],
+  statuses: Map<Text, Declaration> = Map(),  // By key, with the spelling of each one's first line.
+  wants_unaccented_symbols: Bool = false,
+}
+
+fn Reader.add(edit self, statement: Statement) {
+  match statement.keyword {
+    "layer" => _ = @add_layer(statement)
+    "review" => @add_review_layer(statement)
+    "suffixes" => @add_suffixes(statement)
+    "rule" => @rule_statements.push(statement)
+    "status" => @add_status_line(statement)
+    "symbols" => @add_symbols_line(statement)
     else => fail statement.error("expected layer, review, suffixes, rule, status or symbols")
-  })
-
-  review_layer = review else fail InputError { line: 1, message: "a `review NAME` line is needed" }
-  rules = rule_statements.map(statement => read_rule(statement, layer_names, review_layer.name))
-  check_suffixes_are_neutral(suffixes, statuses)
-  status_names = name_status_layers(rules, status_lines, layer_names, review_layer)
-  Standard {
-    styles: with_status_layers(styles, status_names),
-    review_layer: review_layer.name,
-    suffixes,
-    rules,
-    status_lines,
-    status_layers: status_names,
-    wants_unaccented_symbols,
   }
+}
+
+// Returns the layer's name.
+fn Reader.add_layer(edit self, statement: Statement) -> Text {
+  statement.check_form("{statement.keyword} NAME [STYLE]", 1, property_names)
+  name = unicode.trim(statement.words[0])
+  @layer_names.declare(name, statement.line)
+  if name == layer_zero {
+    fail statement.error("layer 0 is kept for objects that inherit their layer")
+  }
+
+  @styles[name] = style.read_style(statement)
+  name
+}
+
+fn Reader.add_review_layer(edit self, statement: Statement) {
+  name = @add_layer(statement)
+  if @review is not none { fail statement.error("there can only be one review layer") }
+  @review = Declaration { name, line: statement.line }
+}
+
+fn Reader.add_suffixes(edit self, statement: Statement) {
+  statement.check_form("suffixes SUFFIX ...", statement.words.size, [])
+  @suffixes.append(statement.words.map(word => as_suffix(word)))
+}
+
+fn Reader.add_status_line(edit self, statement: Statement) {
+  name = as_suffix(read_target(statement, "STATUS"))
+  first =
+    @statuses.get_or_insert(unicode.name_key(name), Declaration { name, line: statement.line })
+  @status_lines.push(read_rule(statement, first.name))
+}
+
+fn Reader.add_symbols_line(edit self, statement: Statement) {
+  statement.check_form("symbols unaccented", 1, [])
+  if statement.words[0] != "unaccented" { fail statement.error("expected: symbols unaccented") }
+  @wants_unaccented_symbols = true
+}
+
+// Checks what depends on more than one line, and puts the standard together.
+fn Reader.finish(take self) -> Standard {
+  claim if succeeds { result.is_unambiguous() }
+
+  review = @review else fail InputError { line: 1, message: "a `review NAME` line is needed" }
+  rules = @read_rules(review.name)
+  check_suffixes_are_neutral(@suffixes, @statuses)
+  status_names = name_status_layers(rules, @status_lines, @layer_names, review)
+  Standard {
+    styles: with_status_layers(@styles, status_names),
+    review_layer: review.name,
+    suffixes: @suffixes,
+    rules,
+    status_lines: @status_lines,
+    status_layers: status_names,
+    wants_unaccented_symbols: @wants_unaccented_symbols,
+  }
+}
+
+fn Reader.read_rules(self, review_layer: Str) -> List<Rule> {
+  claim if succeeds {
+    every rule in result { rule.target != review_layer }
+  }
+
+  var rules = List<Rule>()
+  for statement in @rule_statements {
+    layer = @layer_names.spelling(statement, read_target(statement, "LAYER"))
+    if layer == review_layer { fail statement.error("a rule can't name the review layer") }
+    rules.push(read_rule(statement, layer))
+  }
+
+  rules
 }
 
 // Spaces that begin a status or a neutral suffix stay, since they part it from the layer's name.
@@ -85,19 +138,10 @@ fn check_suffixes_are_neutral(suffixes: [Text], statuses: Map<Text, Declaration>
   }
 }
 
-fn read_rule(statement: Statement, layer_names: Names, review_layer: Str) -> Rule {
-  target = layer_names.spelling(statement, read_target(statement, "LAYER"))
-  if target == review_layer { fail statement.error("a rule can't name the review layer") }
+// Reads the conditions of a rule or a status line, whose layer or status has already been read.
+fn read_rule(statement: Statement, take target: Text) -> Rule {
   conditions = statement.attributes.map(attribute => read_condition(statement, attribute))
   Rule { line: statement.line, conditions, target }
-}
-
-// `statuses` has each status so far by its key, with the spelling that its first line gave it.
-fn read_status_line(statement: Statement, edit statuses: Map<Text, Declaration>) -> Rule {
-  name = as_suffix(read_target(statement, "STATUS"))
-  first = statuses.get_or_insert(unicode.name_key(name), Declaration { name, line: statement.line })
-  conditions = statement.attributes.map(attribute => read_condition(statement, attribute))
-  Rule { line: statement.line, conditions, target: first.name }
 }
 
 // Returns the word after the arrow. `placeholder` stands for it in the message.
@@ -127,11 +171,9 @@ fn read_condition(statement: Statement, attribute: Attribute) -> Condition {
   }
 
   patterns = attribute.values.map(value => {
-    if subject is :style(property) {
-      unicode.name_key(style.read_value(statement, property, value))
-    } else {
-      unicode.name_key(value)
-    }
+    unicode.name_key(
+      if subject is :style(property) { style.read_value(statement, property, value) } else { value }
+    )
   })
 
   Condition { subject, is_negated: attribute.is_negated, patterns }
