@@ -20,12 +20,15 @@ pub data Outcome { appearance: Appearance, content: Content }
 pub data Conversion {
   drawing: Drawing,
   outcomes: List<Outcome>,  // One for each of the survey's placements.
-  // Each original symbol's names now. None if it's unused.
+  // The names of each original symbol's versions. The list is empty if the symbol is unused.
   versions: Map<Text, List<Text>> = Map(),
 }
 
 pub fn convert(original: Drawing, survey: Survey, standard: Standard) -> Conversion {
   require original.has_inner_symbols_first()
+
+  // An object that's written on layer 0 takes its insert's layer, so no group may get that name. A
+  // layer named "" would give it with the suffix 0. `read_standard` refuses both names.
   require not standard.styles.has("0") and not standard.styles.has("")
   proved require survey.describes(original, standard), survey.has_no_strays()
   claim if succeeds { is_faithful(original, standard, result.drawing) }

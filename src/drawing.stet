@@ -20,7 +20,7 @@ pub data Object {
 
 // An object names its layer and its symbol exactly as these maps' keys do.
 pub data Drawing {
-  sheets: List<Text>,
+  sheets: List<Text>,                // There's at least one.
   layers: Map<Text, Layer>,          // Layer 0 is always there.
   symbols: Map<Text, List<Object>>,  // Each comes after all those that it inserts.
   objects: List<Object>,

@@ -24,7 +24,7 @@ pub fn write_drawing(drawing: Drawing) -> Text {
   if not drawing.objects.is_empty() { out.add("\n") }
   for object in drawing.objects { write_object(edit out, object) }
 
-  if not drawing.sheets.is_empty() { out.add("\n") }
+  out.add("\n")
   for sheet, name in drawing.sheets {
     hidden = drawing.layers.filter_map((layer_name, layer) => {
       if layer.hidden_on[sheet] { quote(layer_name) } else { none }

@@ -1,4 +1,6 @@
-// Compares `remap` with the slow model on generated drawings, from text to text.
+// Tries `remap` from text to text. Generated drawings are compared with the slow model. Then come
+// tests that any name, geometry or letter of a style comes through, and that a symbol's size and
+// the layers that it's inserted on don't multiply the work.
 import sim
 import unicode
 import ./model { Flat, Item, Model, capitals, quoted, read_model }

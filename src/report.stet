@@ -165,8 +165,8 @@ fn Report.findings_about(self, object: Object, rewritten: Object, number: Int) -
   findings
 }
 
-// A slash joins a symbol to an id, so one inside either is quoted. Otherwise two objects could get
-// the same label, and only one would be listed.
+// A slash joins a symbol to an id, so one inside either is quoted. Otherwise a reader couldn't tell
+// object 1 of the symbol S from an object whose id is S/1.
 fn label_part(name: Str) -> Text {
   if name.has('/') { in_quotes(name) } else { quote(name) }
 }

@@ -9,6 +9,9 @@ pub data StatusLayer { plain: Text, status: Text }
 
 fn StatusLayer.describe(self) -> Text { "{quote(@plain)} with {quote(@status)}" }
 
+// In a claim, `plain + status` could be too long for `name_key`, since a proof's texts have no
+// limit. What ordinary code returns is short enough, so `spells` calls this in place of writing the
+// sum.
 fn spelled_out(plain: Text, status: Text) -> Text {
   claim result == plain + status
 
