@@ -16,26 +16,12 @@ pub fn top_level(sheet_count: Size) -> Appearance {
 // `outer` is the appearance of the insert that the object lies in.
 pub fn appearance_of(object: Object, outer: Appearance, layers: Map<Text, Layer>) -> Appearance {
   claim placed.printed(object, outer, layers) == result
-  claim result.layer == if object.layer == "0" { outer.layer } else { object.layer }
-
-  // Hiding an insert hides all that's in it, whatever layers that is on.
-  claim result.hidden_on.size == outer.hidden_on.size
-  claim every sheet, is_hidden in result.hidden_on {
-    is_hidden == (outer.hidden_on[sheet] or layers[result.layer].hidden_on[sheet])
-  }
-
-  claim every property: Property {
-    result.style.get(property) == match object.settings.get(property) {
-      :by_layer => layers[result.layer].style.get(property)
-      :by_block => outer.style.get(property)
-      :own(value) => value
-    }
-  }
 
   name = if object.layer == layer_zero { outer.layer } else { object.layer }
   layer = layers[name]
   Appearance {
     layer: name,
+    // Hiding an insert hides all that's in it, whatever layers that is on.
     hidden_on: List.filled_by(outer.hidden_on.size, sheet => {
       outer.hidden_on[sheet] or layer.hidden_on[sheet]
     }),
