@@ -97,7 +97,7 @@ fn Reader.finish(take self) -> Standard {
   claim if succeeds { result.is_unambiguous() }
 
   review = @review else fail InputError { line: 1, message: "a `review NAME` line is needed" }
-  rules = @read_rules(review.name)
+  rules = read_rules(take @rule_statements, @layer_names, review.name)
   check_suffixes_are_neutral(@suffixes, @statuses)
   status_names = name_status_layers(rules, @status_lines, @layer_names, review)
   Standard {
@@ -111,14 +111,18 @@ fn Reader.finish(take self) -> Standard {
   }
 }
 
-fn Reader.read_rules(self, review_layer: Str) -> List<Rule> {
+fn read_rules(
+  take statements: List<Statement>,
+  layer_names: Names,
+  review_layer: Str,
+) -> List<Rule> {
   claim if succeeds {
     every rule in result { rule.target != review_layer }
   }
 
   var rules = List<Rule>()
-  for statement in @rule_statements {
-    layer = @layer_names.spelling(statement, read_target(statement, "LAYER"))
+  for statement in take statements {
+    layer = layer_names.spelling(statement, read_target(statement, "LAYER"))
     if layer == review_layer { fail statement.error("a rule can't name the review layer") }
     rules.push(read_rule(statement, layer))
   }
