@@ -29,10 +29,7 @@ None.
   suffixes in the standard's order. Layers choose in the standard's order, and the review layer last.
   Each skips a suffix that would spell another of the standard's layers or a name that's already
   given, and leaves a name to a later layer that would otherwise run short, if it can take another.
-  When the suffixes run out, the review layer takes numbers, as in REVISAR-4. For any other layer,
-  the message says which objects can't share it.
-- A neutral suffix has no meaning, and can change when the sheets do. It may give a name that can be
-  read two ways: with the suffixes -EXT-A and -A, WALL-EXT-A may hold objects of WALL.
+  So a neutral suffix has no meaning, and can change when the sheets do.
 - A status layer that isn't declared comes straight after its plain layer and that layer's splits,
   in the order of the statuses' first lines.
 - Spaces that begin a status are ignored when it's compared with another or with a suffix, but a
@@ -76,8 +73,7 @@ None.
 - A missing sheet, or a standard's missing review layer, is reported at line 1.
 
 ### Writing
-- Any file at `--out` is replaced, unless it's one of the two inputs. The report always goes to
-  standard output, so it's lost or mixed with the drawing if that's also `--out`.
+- Any file at `--out` is replaced, unless it's one of the two inputs.
 - Comments aren't copied, and lines are written with LF.
 - The report lists unclassified objects apart from conflicts, and lists the symbols that are left out.
 - In the report's lists of objects, an id or a symbol that has a slash is quoted, as in `"P1/2"/7`.

@@ -27,9 +27,8 @@ start of a line begins a comment. Put a name or a value in double quotes if it h
 kind or one of `= ! , : "`, or begins or ends with `#`, and double a quote inside it. Case doesn't
 matter in names and values, and nor do spaces at either end, apart from in object ids.
 
-A word without quotes that ends in `#`, as in `suffixes -A# demolição`, is refused. **But a `#` in
-the middle of a word is part of it,** as in `AÇO#10`. So `suffixes -A#demolição` has no comment, and
-permits the suffix `-A#demolição`.
+A word without quotes that ends in `#`, as in `suffixes -A# demolição`, is refused. A `#` in the
+middle of a word is part of it, as in `AÇO#10`.
 
 ### The drawing
 The export has this line format, which isn't DXF.
@@ -57,16 +56,9 @@ The export has this line format, which isn't DXF.
 - A comment that follows a statement needs a space, a tab or the line's end after its `#`. So
   `sheet Planta #2` is refused as a name that lacks its quotes.
 
-**Some names that lack their quotes can't be told from good lines.** `layer=TEXTO : COTAS` is read as
-the layer TEXTO and its geometry, and `sheet Planta # 2 hides=DIV` as the sheet Planta and a comment,
-so that it hides nothing. `hides=A,B` is read as two layers, even if there's one named `"A,B"`.
-
 An export that was cut short may have lost the sheets that keep layers apart. So a drawing is refused
 if it has no sheet, or if its last line, even a comment, doesn't end with LF or CR LF. If yours
 really has no sheets, add a line such as `sheet Modelo`.
-
-**A cut that falls exactly between two lines, after some sheet, can't be seen,** since an export has
-no end marker. The report's first line says how many sheets were read.
 
 ### The standard
 
@@ -84,8 +76,7 @@ so are those that end a status or a suffix. Those that begin one stay, so `" B"`
 
 A rule matches when all its conditions hold. `KEY=A,B` holds if either pattern matches, and
 `KEY!=A,B` if neither does. In a pattern, `*` is any text, `?` is one character, and `\` makes the
-next one literal. A letter whose capital is two letters, as `ß`'s is `SS`, counts as two.
-`weight=0,25` is refused, so write `0.25` for one weight, and `1.0,2.0` for two.
+next one literal. `weight=0,25` is refused, so write `0.25` for one weight, and `1.0,2.0` for two.
 
 | Key | Is compared with |
 |-|-|
@@ -115,11 +106,8 @@ plain layer's style and comes after it, unless it's declared, as in `layer A-DOO
 It's split like any layer, with the neutral suffix last: A-DOOR-D, A-DOOR-D-A.
 
 A standard is refused if a status is also in `suffixes`, if a rule or the `review` line names a
-status layer, or if two status layers would have one name, as A with -B-D and A-B with -D do.
-
-A neutral suffix may begin with a status, as -DIV does with -D. **But beware of one such as -D-1.**
-Walls that have no status may then be split onto A-WALL-D-1, which the client could read as walls to
-demolish.
+status layer, or if two status layers would have one name, as A with -B-D and A-B with -D do. A
+neutral suffix may begin with a status, as -DIV does with -D.
 
 ### Symbols without accents
 For a client that rejects accents in symbols' names, add this line to the standard. Repeating it is
@@ -136,13 +124,54 @@ harmless, and any other line that begins with `symbols` is refused.
   after "insert of". It ends with "Renamed symbols", which has a row for each delivered symbol whose
   name changed, in the order that they're written, and none for further copies.
 
-**Two symbols are never merged.** If the drawing places both SOFÁ and SOFA, then SOFA keeps its name,
+Two symbols are never merged. If the drawing places both SOFÁ and SOFA, then SOFA keeps its name,
 and SOFÁ takes the next free number, as in SOFA_2. Of AVÔ and AVÓ, the first that's written becomes
 AVO. "Renamed symbols" says which is which.
 
-**Those numbers can change between deliveries.** SOFÁ is SOFA until a revision also places SOFA, and
-AVÔ and AVÓ swap names if their definitions swap places. So check "Renamed symbols" before the client
-combines two deliveries.
+## Limits
+In these cases the program can do something that you didn't mean, usually without saying so.
+
+### On the command line
+- If you repeat `--standard` or `--out`, the last one wins. Two standards are not combined.
+- The report always goes to standard output, so it's lost or mixed with the drawing if that's also
+  `--out`.
+
+### In the drawing
+- A cut that falls exactly between two lines, after some sheet, can't be seen, since an export has no
+  end marker. The report's first line says how many sheets were read, so check that number. If the
+  sheets come first, though, a cut loses objects and leaves the number right.
+- Some names that lack their quotes can't be told from good lines. `layer=TEXTO : COTAS` is read as
+  the layer TEXTO and its geometry, and `sheet Planta # 2 hides=DIV` as the sheet Planta and a
+  comment, so that it hides nothing. `hides=A,B` is read as two layers, even if there's one named
+  `"A,B"`.
+
+### In the standard
+- A comment needs a space before it. `suffixes -A#demolição` has no comment, and permits the suffix
+  `-A#demolição`.
+- A status line that matches nothing is silent, and the objects that it was meant for are delivered
+  without that status. This happens with a comment that touches its pattern, as in `*DEM#note`, with
+  conditions that can't both hold, as in `layer=A layer=B`, and with a pasted zero-width space. So
+  look for each status under "Layers" in the report.
+- Without quotes, `color=255,255,0` is three patterns. It misses the color `"255,255,0"`, and matches
+  the color 255.
+- A status for all the rest, as in `status layer!=*-DEM -> -E`, stops inheritance. The tag in a door
+  to demolish matches that line if it's on a layer such as TEXTOS, so it gets -E and not its door's -D.
+- `?` counts İ as two characters. It does the same with a letter whose capital is two letters, as
+  ß's is SS. Write `??` or `*` for one of these.
+
+### In what's delivered
+- A neutral suffix can look like a status. With the suffix -D-1, walls that have no status may be
+  split onto A-WALL-D-1, which the client could read as walls to demolish.
+- A suffixed name may be read in two ways. With the suffixes -EXT-A and -A, WALL-EXT-A may hold
+  objects of WALL, though the client could take it for WALL-EXT's.
+- The review layer takes numbers when the suffixes run out, and these can look like a status such as
+  -2. REVISAR-2 says nothing about its objects' status.
+- Symbols' numbers can change between deliveries. With `symbols unaccented`, SOFÁ is SOFA until a
+  revision also places SOFA, and AVÔ and AVÓ swap names if their definitions swap places. So check
+  "Renamed symbols" before the client combines two deliveries.
+- The message for too few suffixes names the objects' own layers, and not those of the inserts around
+  them. If a tag on T lies in doors on P1 and P2, which different sheets hide, it says that both
+  groups are from T.
 
 ## What's proved
 The proofs start from the drawing and the standard as the program read them. **Reading them is only
