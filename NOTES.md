@@ -64,7 +64,6 @@ None.
 - A symbol that contains itself, an undeclared name and a repeated name or id are all refused. So a
   rule that names an undeclared status layer is refused for naming a layer that isn't there.
 - `unaccented` is a keyword, like `symbols`, so it's refused in capitals.
-- Spaces at either end of a pattern are ignored, as in a name.
 - A `#` straight after a closing quote begins a comment, as in `suffixes "-A"# note`. In a drawing,
   it needs a space after it like any other, so `sheet "Planta"#2` is refused. A name or value that
   ends in `#` is written in quotes, in the drawing and in the report.
@@ -73,8 +72,6 @@ None.
 - A missing sheet, or a standard's missing review layer, is reported at line 1.
 
 ### Writing
-- Any file at `--out` is replaced, unless it's one of the two inputs.
 - Comments aren't copied, and lines are written with LF.
-- The report lists unclassified objects apart from conflicts, and lists the symbols that are left out.
 - In the report's lists of objects, an id or a symbol that has a slash is quoted, as in `"P1/2"/7`.
   In its lists of sheets, `-` means none, and a sheet of that name is quoted.

@@ -1,31 +1,73 @@
 # relayer
 
-Remaps a drawing's layers onto a client's standard, so that every sheet still prints the same.
-Layers are merged where they can be, and split with the client's permitted suffixes where merging
-would change a sheet. An object with a status, such as new or to demolish, gets the client's suffix
-for it.
+An architecture firm draws on its own layers, but has to deliver on its client's. relayer is a
+command that reads a text export of a drawing, moves each object to one of the client's layers by
+rules that you write, and saves a new drawing in which every sheet still prints the same. It also
+prints a report of what it did, and of what you have to look at.
+
+## What the words mean
+- An *object* is one thing that's drawn, such as a line, an arc or a text. Its *geometry* says where
+  it is and what shape it has. Its *style* is its color, line type and weight.
+- A *layer* is a named group of objects that are shown or hidden together. Each object is on one
+  layer, and has that layer's style unless it has an *override*, which sets another.
+- A *symbol* is a set of objects that's drawn once and used many times, such as a door. Some CAD
+  programs call it a block.
+- An *insert* is an object that places a symbol somewhere, in the drawing or in another symbol.
+- A *sheet* is one printed page, such as the demolition plan. It shows the drawing with some layers
+  hidden.
+- The *standard* is a file that lists the client's layers, and your rules for what goes on each.
+
+Several of your layers can be merged onto one of the client's. But objects that are on different
+sheets can't share a layer, so the client's layer is then split by a *suffix* that the standard
+permits, as A-WALL is into A-WALL and A-WALL-A. An object with a *status*, such as new or to
+demolish, gets the client's own suffix for that. An object that the rules can't place goes to the
+*review layer*, for a person to decide.
+
+## Converting a drawing
+From the top of this project, build the program and convert the example, which is a small renovation.
 
     stet build -o tmp/relayer
     tmp/relayer example/casa.drawing --standard example/client.standard --out tmp/casa.drawing
 
-That writes [the remapped drawing](example/casa-client.drawing) and prints
-[a report](example/casa.report) of the new layers, conflicts, unclassified objects, style overrides
-and duplicated symbols. There, `PORTA/1` means object 1 of the symbol PORTA. It exits with 1, since
-two of the example's objects need review.
+That writes [the new drawing](example/casa-client.drawing) to `--out`, where it replaces any file
+that isn't one of the two inputs. It prints [a report](example/casa.report) and exits with 1, since
+two objects went to the review layer, REVISAR. They're on different sheets, so that layer was split
+like any other. These are the lines that need action:
+
+    Conflicting rules:
+      PAREDES -> REVISAR: text matches A-WALL (line 8), A-ANNO (line 10)
+        16
+
+    Unclassified objects:
+      RASCUNHO -> REVISAR-A: spline matches no rule
+        17
+
+Object 16 is a text on the walls' layer, so two rules claim it, on lines 8 and 10 of
+[the standard](example/client.standard). Narrow one of them. Here, add `kind!=text` before the arrow
+on line 8. Object 17 is a sketch that no rule matches. Delete it from the drawing, or add a rule such
+as `rule layer=RASCUNHO -> A-ANNO`. Then run the command again, and it exits with 0. Try this on a
+copy of the standard, since the tests use the example.
+
+The rest of the report is for you to check. It says which of your layers went to each new one, and which
+objects have an override to keep their style. It lists the symbols that were copied because their
+inserts needed different layers or styles inside, and those that were left out because the drawing
+never places them. In its lists, `PORTA_2/1` means object 1 of the symbol PORTA_2.
 
 | Exit code | Meaning |
 |-|-|
 | 0 | The drawing was written, and every object is on a client's layer. |
 | 1 | The drawing was written, but some objects are on the review layer. |
 | 2 | An argument or an input is wrong. Nothing was written. |
-| 3 | A layer needs more suffixes than the standard permits. Nothing was written. |
+| 3 | A layer needs more suffixes than the standard permits, and the message says which objects can't share it. Nothing was written. |
 | 4 | The drawing or the report couldn't be written. |
+
+Read [the limits](#limits) before your first delivery, since some mistakes get no message.
 
 ## The files
 Both inputs are UTF-8, with a statement on each line, in any order. A `#` after a space or at the
 start of a line begins a comment. Put a name or a value in double quotes if it has a space of any
 kind or one of `= ! , : "`, or begins or ends with `#`, and double a quote inside it. Case doesn't
-matter in names and values, and nor do spaces at either end, apart from in object ids.
+matter in names, values and patterns, and nor do spaces at either end, apart from in object ids.
 
 A word without quotes that ends in `#`, as in `suffixes -A# demolição`, is refused. A `#` in the
 middle of a word is part of it, as in `AÇO#10`.
@@ -61,6 +103,9 @@ if it has no sheet, or if its last line, even a comment, doesn't end with LF or 
 really has no sheets, add a line such as `sheet Modelo`.
 
 ### The standard
+A `layer` line declares one of the client's layers, and the `review` line declares the review layer.
+`suffixes` lists those that may split a layer. A `rule` sends objects to a layer, and a `status` line
+gives them a status.
 
     layer A-DOOR color=green
     layer A-ANNO color=cyan
@@ -137,8 +182,8 @@ In these cases the program can do something that you didn't mean, usually withou
   `--out`.
 
 ### In the drawing
-- A cut that falls exactly between two lines, after some sheet, can't be seen, since an export has no
-  end marker. The report's first line says how many sheets were read, so check that number. If the
+- An export that's cut short exactly between two lines, after some sheet, looks whole, since it has
+  no end marker. The report's first line says how many sheets were read, so check that number. If the
   sheets come first, though, a cut loses objects and leaves the number right.
 - Some names that lack their quotes can't be told from good lines. `layer=TEXTO : COTAS` is read as
   the layer TEXTO and its geometry, and `sheet Planta # 2 hides=DIV` as the sheet Planta and a
@@ -173,7 +218,11 @@ In these cases the program can do something that you didn't mean, usually withou
   them. If a tag on T lies in doors on P1 and P2, which different sheets hide, it says that both
   groups are from T.
 
-## What's proved
+## What's proved, and what's only tested
+The program is written in Stet, whose compiler can prove that a rule holds for every input. A test
+only tries some inputs. `stet prove --thorough` checks the proofs, and
+`stet test --thorough --scripts` runs the tests.
+
 The proofs start from the drawing and the standard as the program read them. **Reading them is only
 tested,** so a line that was skipped or misread would get past both the proofs and the audit below.
 
@@ -181,7 +230,8 @@ They cover every object that the drawing places, at any depth of symbols. Symbol
 places are left out of the new drawing. [src/placed.stet](src/placed.stet) says how an object prints,
 and [src/guarantees.stet](src/guarantees.stet) states the rules in those terms.
 
-**Proved of the converted drawing,** before it's turned into text:
+### The converted drawing
+Five rules are proved of the new drawing, before it's turned into text:
 - It has the same sheets and objects. Each object keeps its id, kind and geometry, is on the same
   sheets, and prints in the same color, line type and weight.
 - Each object is on the layer that its rules agree on, followed by its status if it has one, and
@@ -195,11 +245,13 @@ and [src/guarantees.stet](src/guarantees.stet) states the rules in those terms.
 - With `symbols unaccented`, no symbol's name has an accent on a letter from A to Z. Which characters
   are accents or accented letters is only tested.
 
-**Checked on every run:** that the saved file keeps those five rules too. Writing the text isn't
-proved, so the program reads it back and audits it, and stops without saving if the audit fails. It's
-proved that the audit only passes a drawing that keeps all five, and that no other text is saved.
+### The saved file
+Writing the text isn't proved, so those five rules are checked on every run. The program reads its
+text back and audits it, and stops without saving if the audit fails. It's proved that the audit only
+passes a drawing that keeps all five, and that no other text is saved.
 
-**Proved of the command:**
+### The command
+These are proved of the command as a whole:
 - It loads the drawing and the standard, each in full, from the files that were named.
 - It saves nothing unless the drawing's file ends with a line feed, and a sheet was read from it.
 - It accepts no standard in which a status layer has the same name as another, as a rule's layer or
@@ -211,26 +263,28 @@ proved that the audit only passes a drawing that keeps all five, and that no oth
 - With exit code 2 or 3, it hasn't tried to save anything. It exits with 3 just when the conversion
   gives up for lack of suffixes. That they really had run out is only tested.
 
-**Only tested:**
-- That every line of each file is read as described above, including how colors and line types are
-  spelled. They're put in lower case, with no letter respelled, before the proofs compare them.
-- How a pattern is compared with a name. Stet's libraries do the wildcards and ignore the case, and
-  the proofs take their answers as given.
-- That a word without quotes that ends in `#` is refused, and a refused input's message and exit code.
-- Which style and place in the order a status layer gets, and that an unused one's name is kept free.
-- That a status that's also in `suffixes` is refused, and that a good standard isn't.
-- The report, including that each object on the review layer is listed.
-- That a good drawing is converted if there are enough suffixes, and that a run ends without a crash.
-- That no layer is split without need, and which names layers and copies get.
-- Which name a symbol gets: that it loses nothing but its accents, takes a number only if it has
-  to, and isn't renamed without `symbols unaccented`.
-- That an override is only added where it's needed, which in a symbol means by some insert of it.
-- That a kill, a power cut or a failing disk never leaves half a drawing.
+### Only tested
+These are tested, but not proved:
+- Every line of each file is read as described above. That includes how colors and line types are
+  spelled: they're put in lower case, with no letter respelled, before the proofs compare them.
+- A pattern matches the names that it should. Stet's libraries do the wildcards and ignore the case,
+  and the proofs take their answers as given.
+- A word without quotes that ends in `#` is refused, and a refused input gets the right message and
+  exit code.
+- A status layer gets the right style and place in the order, and an unused one's name is kept free.
+- A status that's also in `suffixes` is refused, and a good standard isn't.
+- The report is right, and lists each object that's on the review layer.
+- A good drawing is converted if there are enough suffixes, and a run ends without a crash.
+- No layer is split without need, and layers and copies get the names that NOTES.md gives.
+- A symbol's name loses nothing but its accents, takes a number only if it has to, and doesn't change
+  without `symbols unaccented`.
+- An override is only added where it's needed, which in a symbol means by some insert of it.
+- A kill, a power cut or a failing disk never leaves half a drawing.
 
-Generated drawings are compared with a slow model that flattens them, and has its own reader and
-writer. Their names have quotes, accents and varied case, and collide with suffixed layers, with
-copied symbols, and with each other once their accents are gone. The report has to list just what the
-model expects.
+The tests compare generated drawings with a slow model, which writes out every insert in full and has
+its own reader and writer. The drawings' names have quotes, accents and varied case, and collide with
+suffixed layers, with copied symbols, and with each other once their accents are gone. The report has
+to list just what the model expects.
 
 ## Time and memory
 A drawing of a million objects (73 MB) took about 10 seconds and 1 GB of memory. A symbol of 50,000

@@ -24,6 +24,11 @@ expect_exit 1 "$PROGRAM" casa.drawing --standard client.standard --out new.drawi
 diff "$example/casa.report" out
 diff "$example/casa-client.drawing" new.drawing
 
+# README.md says that these two changes leave nothing to review.
+sed '8s/->/kind!=text ->/' client.standard > mended.standard
+echo 'rule layer=RASCUNHO -> A-ANNO' >> mended.standard
+expect_exit 0 "$PROGRAM" casa.drawing --standard mended.standard --out new.drawing
+
 # A link is another name for the input.
 ln -s casa.drawing link
 expect_exit 2 "$PROGRAM" casa.drawing --standard client.standard --out link
