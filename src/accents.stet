@@ -26,6 +26,7 @@ pub fn without_accents(name: Str) -> Text {
 
   var plain = "", is_on_letter = false
   for c in name.chars {
+    // What has been kept so far has no accents, which gives the claim when the loop ends.
     invariant are_unaccented(plain.chars.remaining())
     invariant is_on_letter == ends_on_letter(plain.chars.remaining())
 
